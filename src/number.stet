@@ -1,0 +1,117 @@
+// Exact decimal numbers, and their text. Nothing here rounds or uses floating point.
+import big { Integer, power }
+import decimal
+
+// These limit text from outside, since arithmetic on 1e999999999 would take gigabytes.
+pub const max_written_exponent = 99_999
+pub const max_written_digits = 30_000
+
+// Far below any digit that can be written, so that claims can count in whole units of this place.
+pub const lowest_place = -1_000_000
+
+// The position of a digit, as a power of ten: 0 is the ones and -2 is the hundredths.
+pub type Place = Int where lowest_place <= it
+
+// The number `coefficient` * 10^`exponent`. Use `compare`, since `==` tells 1.0 from 1.00.
+pub data Number { coefficient: Integer, exponent: Place }
+
+// What a 1 in this place is worth, in units of the lowest place.
+pub spec fn unit(place: Int) -> Int {
+  claim result > 0
+
+  power(10, place - lowest_place)
+}
+
+// The exact value, in units of the lowest place.
+pub spec fn Number.value(self) -> Int { @coefficient.value() * unit(@exponent) }
+
+pub fn Number.new(coefficient: Int, exponent: Place = 0) -> Number {
+  Number { coefficient: Integer.from_int(coefficient), exponent }
+}
+
+// Reads text such as 12, -0.5, .5, 5. or +1.25E-07.
+pub fn Number.parse(text: Str) -> Number? {
+  written = try decimal.split(text)
+  if written.exponent.abs() > max_written_exponent { return none }
+  magnitude = try big.Nat.parse_decimal("{written.whole}{written.fraction}", max_written_digits)
+  Number {
+    coefficient: Integer.from_sign_and_magnitude(written.is_negative, magnitude),
+    exponent: written.exponent - written.fraction.size,
+  }
+}
+
+pub fn Number.is_zero(self) -> Bool { @coefficient.is_zero() }
+
+// The place of the first digit that isn't 0. Zero itself starts in the ones.
+pub fn Number.first_place(self) -> Int {
+  if @is_zero() { 0 } else { @exponent + @coefficient.magnitude.decimal().size - 1 }
+}
+
+// How many units of the place `fine` make one of the place `coarse`.
+pub fn place_ratio(coarse: Place, fine: Place) -> Integer {
+  require fine <= coarse
+  claim result.value() > 0 and result.value() * unit(fine) == unit(coarse)
+
+  proof big.exponents_add(10, coarse - fine, fine - lowest_place)
+  Integer.from_int(10).pow(coarse - fine)
+}
+
+// The number as a count of units of `place`.
+fn Number.in_units(self, place: Place) -> Integer {
+  require place <= @exponent
+  claim result.value() * unit(place) == @value()
+
+  if place == @exponent or @is_zero() { return @coefficient }
+  @coefficient.mul(place_ratio(@exponent, place))
+}
+
+pub fn Number.add(self, other: Number) -> Number {
+  claim result.value() == @value() + other.value()
+
+  exponent = min(@exponent, other.exponent)
+  Number { coefficient: @in_units(exponent).add(other.in_units(exponent)), exponent }
+}
+
+pub fn Number.sub(self, other: Number) -> Number {
+  claim result.value() == @value() - other.value()
+
+  @add(Number { coefficient: other.coefficient.neg(), exponent: other.exponent })
+}
+
+// Returns -1, 0 or 1, as this number is less than, equal to or greater than `other`.
+pub fn Number.compare(self, other: Number) -> Int {
+  claim (result < 0) == (@value() < other.value())
+  claim (result == 0) == (@value() == other.value())
+
+  @sub(other).coefficient.sign()
+}
+
+// The same value, with no zeros at the end of its coefficient. Equal values give `==` results.
+pub fn Number.trimmed(self) -> Number {
+  if @is_zero() { return Number(0) }
+  digits = @coefficient.decimal()
+  last = digits.bytes.find_last_where(digit => digit != '0') else panic("it isn't zero")
+  coefficient = Integer.parse_decimal(digits[..last + 1], digits.size) else panic("it's digits")
+  Number { coefficient, exponent: @exponent + (digits.size - 1 - last) }
+}
+
+// Prints every digit of the coefficient and no others, so 1.50 keeps its last zero.
+pub Number is Shown {
+  fn text(self) -> Text {
+    sign = if @coefficient.negative { "-" } else { "" }
+    digits = @coefficient.magnitude.decimal()
+    first_place = @exponent + digits.size - 1
+    if @exponent > 0 or first_place < -6 {
+      "{sign}{with_point(digits, digits.size - 1)}e{first_place}"
+    } else {
+      "{sign}{with_point(digits, -@exponent)}"
+    }
+  }
+}
+
+fn with_point(digits: Str, places: Size) -> Text {
+  if places == 0 { return digits }
+  padded = digits.pad_start(places + 1, '0')
+  point = padded.size - places
+  "{padded[..point]}.{padded[point..]}"
+}

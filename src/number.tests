@@ -1,0 +1,39 @@
+import ./helpers { SmallPlace, parsed }
+
+test "the usual spellings are read exactly" {
+  expect parsed("12") == Number(12)
+  expect parsed("-0.50") == Number(-50, -2)
+  expect parsed(".5") == Number(5, -1)
+  expect parsed("5.") == Number(5)
+  expect parsed("+1.25E-07") == Number(125, -9)
+  expect parsed("1e+99999") == Number(1, 99_999)
+  expect parsed("-0") == Number(0)
+}
+
+test "anything else is refused" {
+  expect Number.parse(each("", ".", "-", "e5", "1e", "1e1.5", "1.2.3", "-+1", "+-1", ".-1")) is none
+  expect Number.parse(each(" 1", "1,5", "1_0", "0x10", "nan", "inf", "1e2E3", "١")) is none
+  expect Number.parse(each("1e100000", "1e-100000", "1e-9223372036854775808")) is none
+  expect Number.parse("1".repeat(30_001)) is none
+}
+
+test "printing keeps the digits that were written" {
+  text = each("0", "0.00", "-1.50", "1200", "0.000001", "1.0e-7", "-1.20e5", "1e1")
+  expect "{parsed(text)}" == text
+}
+
+test "what's printed reads back the same" (coefficient: Int, exponent: SmallPlace) {
+  expect parsed("{Number(coefficient, exponent)}") == Number(coefficient, exponent)
+}
+
+test "comparing sees digits that a float would lose" {
+  expect parsed("0.1").add(parsed("0.2")).compare(parsed("0.3")) == 0
+  expect parsed("1.00000000000000000000000000001").compare(parsed("1")) == 1
+  expect parsed("-1e400").compare(parsed("-1e-400")) == -1
+}
+
+test "trimming gives each value one form" (coefficient: i32, exponent: SmallPlace) {
+  plain = Number(coefficient, exponent)
+  expect Number(Int(coefficient) * 100, exponent - 2).trimmed() == plain.trimmed()
+  expect plain.trimmed().compare(plain) == 0
+}
