@@ -1,0 +1,40 @@
+import ./helpers { SmallPlace, parsed }
+
+fn spelled(display: Display, texts: Str) -> Text {
+  texts.words().map(text => display.spell(parsed(text))).join(" ")
+}
+
+test "each way of rounding, at ties and beside them" {
+  numbers = "1.25 1.35 -1.25 1.2500000000000000000001 -1.21"
+  expect spelled(Display { digits: 2, rounding: :half_up }, numbers) == "1.3 1.4 -1.3 1.3 -1.2"
+  expect spelled(Display { digits: 2, rounding: :half_even }, numbers) == "1.2 1.4 -1.2 1.3 -1.2"
+  expect spelled(Display { digits: 2, rounding: :half_down }, numbers) == "1.2 1.3 -1.2 1.3 -1.2"
+  expect spelled(Display { digits: 2, rounding: :down }, numbers) == "1.2 1.3 -1.2 1.2 -1.2"
+  expect spelled(Display { digits: 2, rounding: :up }, numbers) == "1.3 1.4 -1.3 1.3 -1.3"
+  expect spelled(Display { digits: 2, rounding: :floor }, numbers) == "1.2 1.3 -1.3 1.2 -1.3"
+  expect spelled(Display { digits: 2, rounding: :ceiling }, numbers) == "1.3 1.4 -1.2 1.3 -1.2"
+}
+
+test "a display shows all of its digits, even after a carry" {
+  expect spelled(Display { digits: 3 }, "2 9.996 999.5 0 0e9 1.2345e-400")
+    == "2.00 10.0 1.00e3 0.00 0.00 1.23e-400"
+}
+
+test "fixed places drop small digits, and large numbers keep only what fits" {
+  expect spelled(Display { digits: 4, finest_place: -2 }, "0.004 0.005 3.14159 123.456 -0.004")
+    == "0.00 0.01 3.14 123.5 0.00"
+}
+
+type FewDigits = Int where 1 <= it <= 5
+
+test "rounding twice changes nothing more" (
+  coefficient: i32,
+  exponent: SmallPlace,
+  digits: FewDigits,
+  rounding: Round,
+  finest_place: SmallPlace,
+) {
+  display = Display { digits, rounding, finest_place }
+  once = display.round(Number(coefficient, exponent))
+  expect display.round(once).compare(once) == 0
+}
