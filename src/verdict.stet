@@ -1,0 +1,46 @@
+// Whether a calculator's answer is wrong, and by how much.
+import big { Integer }
+import ./display { Display, round_to_place }
+import ./number { Number }
+
+// The reference's promise that the true value is from `low` to `high`.
+pub data Bounds { low: Number, high: Number }
+
+pub fn Bounds.overlaps(self, other: Bounds) -> Bool {
+  @low.compare(other.high) <= 0 and other.low.compare(@high) <= 0
+}
+
+// `right` and `wrong` hold what the display should show.
+pub type Verdict = right(Number) | wrong(Number) | in_doubt
+
+pub fn judge(display: Display, answer: Number, bounds: Bounds) -> Verdict {
+  correct = display.round(bounds.low)
+  if display.round(bounds.high).compare(correct) != 0 { return :in_doubt }
+  if display.round(answer).compare(correct) == 0 { :right(correct) } else { :wrong(correct) }
+}
+
+// The size of an error, in units of the correct answer's last displayed place.
+pub data Miss {
+  // From what's shown to what should be. It's rounded up, so 9.99 for 10.0 counts as 1.
+  units: Integer,
+  // From the answer before rounding to the nearer bound. This breaks ties, and shows where a
+  // routine's guard digits are wearing thin before any displayed digit is wrong.
+  drift: Number,
+}
+
+pub fn measure(display: Display, answer: Number, correct: Number, bounds: Bounds) -> Miss {
+  place = display.last_place(correct)
+  units = round_to_place(display.round(answer).sub(correct), place, :up).coefficient.abs()
+  gap = distance_outside(answer, bounds)
+  Miss { units, drift: Number { coefficient: gap.coefficient, exponent: gap.exponent - place } }
+}
+
+fn distance_outside(answer: Number, bounds: Bounds) -> Number {
+  if answer.compare(bounds.low) < 0 { return bounds.low.sub(answer) }
+  if answer.compare(bounds.high) > 0 { answer.sub(bounds.high) } else { Number(0) }
+}
+
+pub fn Miss.is_worse_than(self, other: Miss) -> Bool {
+  order = @units.compare(other.units)
+  order > 0 or order == 0 and @drift.compare(other.drift) > 0
+}
