@@ -1,0 +1,93 @@
+// The checking of one input: ask the calculator, and then ask the reference for more and more
+// digits until its bounds round alike.
+import ./display { Digits, Display }
+import ./number { Number }
+import ./protocol { Question, Reply }
+import ./verdict { Bounds, Miss, judge, measure }
+
+// With this many digits beyond the display's, about one case in 100,000 needs a second question.
+const guard_digits = 5
+
+pub data Rules { display: Display, max_precision: Digits }
+
+pub data Settled { answer: Number, bounds: Bounds, correct: Number, miss: Miss }
+
+pub type Outcome =
+  | right(Settled)
+  | wrong(Settled)
+  | undecided(answer: Number, bounds: Bounds)
+  | both_refused     // Both helpers said "error".
+  | unchecked(Text)  // There was nothing to compare, for this reason.
+
+// While bounding, `answer` is none if the calculator said "error".
+pub type Stage =
+  | calculating
+  | bounding(answer: Number?, precision: Digits, earlier: List<Bounds>)
+  | done(Outcome)
+
+pub data Trial { input: Number, stage: Stage = :calculating }
+
+// Returns none once the trial is done.
+pub fn Trial.question(self) -> Question? {
+  match @stage {
+    :calculating => :calculate(@input)
+    :bounding(_, precision, _) => :bound(@input, precision)
+    :done(_) => none
+  }
+}
+
+// Takes the reply to `question`.
+pub fn Trial.advance(edit self, reply: Reply, rules: Rules) {
+  @stage = match @stage {
+    :calculating => after_calculator(reply, rules)
+    :bounding(answer, precision, earlier) =>
+      after_reference(reply, answer, precision, earlier, rules)
+    :done(_) => panic("a finished trial asks nothing")
+  }
+}
+
+fn after_calculator(reply: Reply, rules: Rules) -> Stage {
+  precision = min(rules.display.digits + guard_digits, rules.max_precision)
+  match reply {
+    :answer(answer) => :bounding(answer, precision, [])
+    :no_value => :bounding(none, precision, [])
+    :failed(complaint) => unchecked("the calculator {complaint}")
+    :bounds(_) => panic("only a reference's reply is read as bounds")
+  }
+}
+
+fn after_reference(
+  reply: Reply,
+  calculated: Number?,
+  precision: Digits,
+  earlier: [Bounds],
+  rules: Rules,
+) -> Stage {
+  bounds = match reply {
+    :bounds(given) => given
+    :no_value if calculated is none => return :done(:both_refused)
+    :no_value => return unchecked("the reference said error, but the calculator gave a number")
+    :failed(complaint) => return unchecked("the reference {complaint}")
+    :answer(_) => panic("only a calculator's reply is read as an answer")
+  }
+
+  answer =
+    calculated else return unchecked("the calculator said error, but the reference gave bounds")
+  if not earlier.all(before => before.overlaps(bounds)) {
+    return unchecked("the reference contradicted its earlier bounds")
+  }
+
+  display = rules.display
+  match judge(display, answer, bounds) {
+    :right(correct) => :done(:right(settle(display, answer, bounds, correct)))
+    :wrong(correct) => :done(:wrong(settle(display, answer, bounds, correct)))
+    :in_doubt if precision >= rules.max_precision => :done(:undecided(answer, bounds))
+    :in_doubt => :bounding(answer, min(2 * precision, rules.max_precision), earlier + [bounds])
+  }
+}
+
+fn settle(display: Display, answer: Number, bounds: Bounds, correct: Number) -> Settled {
+  Settled { answer, bounds, correct, miss: measure(display, answer, correct, bounds) }
+}
+
+fn unchecked(take reason: Text) -> Stage { :done(:unchecked(reason)) }

@@ -1,0 +1,59 @@
+import ./helpers { parsed }
+
+const rules = Rules { display: Display { digits: 3 }, max_precision: 40 }
+
+fn answer(text: Str) -> Reply { :answer(parsed(text)) }
+fn bounds(low: Str, high: Str) -> Reply { :bounds(Bounds { low: parsed(low), high: parsed(high) }) }
+
+// Returns the outcome of these replies, and each precision that was asked for.
+fn play(replies: [Reply], under: Rules = rules) -> (Outcome, List<Int>) {
+  var trial = Trial { input: Number(2) }, precisions = List<Int>()
+  for reply in replies {
+    if trial.question() is some(:bound(_, precision)) { precisions.push(precision) }
+    trial.advance(reply, under)
+  }
+
+  :done(outcome) = trial.stage else panic("the trial wants more replies")
+  (outcome, precisions)
+}
+
+test "a clear case asks the reference once" {
+  (outcome, precisions) = play([answer("1.41"), bounds("1.414", "1.4143")])
+  expect outcome is :right(_)
+  expect precisions == [8]
+}
+
+test "doubt doubles the digits until it's settled" {
+  doubtful = bounds("1.4149", "1.4151")
+  (outcome, precisions) = play([answer("1.41"), doubtful, doubtful, bounds("1.41501", "1.41502")])
+  expect outcome is :wrong(settled) and "{settled.correct}" == "1.42"
+  expect precisions == [8, 16, 32]
+}
+
+test "doubt that lasts to the limit is undecided" {
+  doubtful = bounds("1.4149", "1.4151")
+  (outcome, precisions) = play([answer("7"), doubtful, doubtful, doubtful, doubtful])
+  expect outcome is :undecided(_, _)
+  expect precisions == [8, 16, 32, 40]
+}
+
+test "even the first question keeps to the limit, and can settle the case" {
+  (outcome, precisions) = play([answer("7"), bounds("1", "1")], Rules { ..rules, max_precision: 4 })
+  expect outcome is :wrong(_)
+  expect precisions == [4]
+}
+
+test "a reference that contradicts itself convicts nobody" {
+  expect play([answer("1.41"), bounds("1.4149", "1.4151"), bounds("3", "3")]).0
+    == :unchecked("the reference contradicted its earlier bounds")
+}
+
+test "errors and failures are never called wrong" {
+  expect play([:no_value, :no_value]).0 is :both_refused
+  expect play([:no_value, bounds("1", "1")]).0
+    == :unchecked("the calculator said error, but the reference gave bounds")
+  expect play([answer("1"), :no_value]).0
+    == :unchecked("the reference said error, but the calculator gave a number")
+  expect play([:failed("quit")]).0 == :unchecked("the calculator quit")
+  expect play([answer("1"), :failed("quit")]).0 == :unchecked("the reference quit")
+}
