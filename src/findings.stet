@@ -1,0 +1,46 @@
+// What a run has found so far.
+import ./number { Number }
+import ./trial { Outcome }
+import ./verdict { Bounds, Miss }
+
+pub data Wrong { input: Number, answer: Number, correct: Number, miss: Miss }
+pub data Undecided { input: Number, answer: Number, bounds: Bounds }
+pub data Unchecked { input: Number, reason: Text }
+
+pub type Findings {
+  pub readonly right: Size = 0,
+  pub readonly both_refused: Size = 0,
+  pub readonly wrong: List<Wrong> = [],
+  pub readonly undecided: List<Undecided> = [],
+  pub readonly unchecked: List<Unchecked> = [],
+}
+
+pub fn Findings.new() -> Findings { Findings {} }
+
+pub fn Findings.total(self) -> Int {
+  @right + @both_refused + @wrong.size + @undecided.size + @unchecked.size
+}
+
+pub fn Findings.record(edit self, input: Number, outcome: Outcome) {
+  match outcome {
+    :right(_) => @right += 1
+    :both_refused => @both_refused += 1
+    :wrong(found) =>
+      @wrong.push(Wrong { input, answer: found.answer, correct: found.correct, miss: found.miss })
+    :undecided(answer, bounds) => @undecided.push(Undecided { input, answer, bounds })
+    :unchecked(reason) => @unchecked.push(Unchecked { input, reason })
+  }
+}
+
+// The wrong results, worst first.
+pub fn Findings.ranked(self) -> List<Wrong> {
+  var ranked = @wrong
+  ranked.sort_with((a, b) => a.miss.is_worse_than(b.miss))
+  ranked
+}
+
+// A run in which nothing could be compared doesn't pass.
+pub fn Findings.exit_code(self) -> u8 {
+  if not @wrong.is_empty() { return 1 }
+  if @right > 0 and @undecided.is_empty() and @unchecked.is_empty() { 0 } else { 3 }
+}

@@ -1,0 +1,76 @@
+// The text of the report.
+import big { Integer }
+import unicode
+import ./display { Display }
+import ./findings { Findings }
+import ./number { Number }
+import ./trial { Rules }
+
+// Lists the `top` worst errors, and every case that's undecided or unchecked.
+pub fn render(findings: Findings, rules: Rules, top: Size) -> Text {
+  summary(findings)
+    + wrong_section(findings, rules.display, top)
+    + undecided_section(findings, rules)
+    + unchecked_section(findings)
+}
+
+fn summary(findings: Findings) -> Text {
+  var line = "{findings.total().with_noun("input", "inputs")}: {findings.right.with_commas()} right"
+  line.add(", {findings.wrong.size.with_commas()} wrong")
+  line.add(", {findings.undecided.size.with_commas()} undecided")
+  line.add(", {findings.unchecked.size.with_commas()} unchecked")
+  if findings.both_refused > 0 {
+    line.add(", {findings.both_refused.with_commas()} refused by both")
+  }
+
+  line + "\n"
+}
+
+fn wrong_section(findings: Findings, display: Display, top: Size) -> Text {
+  rows = findings.ranked().first_items(top).map(wrong => row([
+    units_text(wrong.miss.units),
+    "{wrong.input}",
+    display.spell(wrong.answer),
+    display.spell(wrong.correct),
+  ]))
+
+  title = "Wrong, by units in the last place (the worst {rows.size.with_commas()} of {findings.wrong.size.with_commas()})"
+  section(title, ["units", "input", "shown", "correct"], rows, [:right])
+}
+
+// A wild answer can be off by a number with thousands of digits, which would stretch every row.
+fn units_text(units: Integer) -> Text {
+  if units.to_int() is some(count) { return "{count}" }
+  short = Display { digits: 3, rounding: :down }
+  ">={short.spell(Number { coefficient: units, exponent: 0 })}"
+}
+
+fn undecided_section(findings: Findings, rules: Rules) -> Text {
+  rows = findings.undecided.map(undecided => row([
+    "{undecided.input}",
+    rules.display.spell(undecided.answer),
+    rules.display.spell(undecided.bounds.low),
+    rules.display.spell(undecided.bounds.high),
+  ]))
+
+  title = "Undecided at {rules.max_precision.with_noun("digit", "digits")}"
+  section(title, ["input", "shown", "low rounds to", "high rounds to"], rows, [])
+}
+
+fn unchecked_section(findings: Findings) -> Text {
+  rows = findings.unchecked.map(unchecked => row(["{unchecked.input}", unchecked.reason]))
+  section("Unchecked", ["input", "reason"], rows, [])
+}
+
+fn row(take cells: List<Text>) -> List<Text> { cells }
+
+fn section(
+  title: Str,
+  take header: List<Text>,
+  take rows: List<List<Text>>,
+  alignments: [unicode.Align],
+) -> Text {
+  if rows.is_empty() { return "" }
+  rows.insert(0, header)
+  "\n{title}\n{unicode.format_table(rows, alignments)}"
+}

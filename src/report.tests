@@ -1,0 +1,60 @@
+import ./helpers { parsed }
+import ./trial { Trial }
+import ./verdict { Bounds }
+
+const rules = Rules { display: Display { digits: 3 }, max_precision: 8 }
+
+fn Findings.check(edit self, input: Str, answer: Str, low: Str, high: Str) {
+  var trial = Trial { input: parsed(input) }
+  trial.advance(:answer(parsed(answer)), rules)
+  trial.advance(:bounds(Bounds { low: parsed(low), high: parsed(high) }), rules)
+  :done(outcome) = trial.stage else panic("the first question was at the limit")
+  @record(trial.input, outcome)
+}
+
+test "a clean run takes one line" {
+  var findings = Findings()
+  findings.check("4", "2", "2", "2")
+  expect render(findings, rules, 20) == "1 input: 1 right, 0 wrong, 0 undecided, 0 unchecked\n"
+}
+
+test "errors are ranked by units and not by size, and every open case is listed" {
+  var findings = Findings()
+  findings.check("1e6", "1010", "1000", "1000")
+  findings.check("2", "1.42", "1.4142", "1.4143")
+  findings.check("0.0001", "0.0112", "0.01", "0.01")
+  findings.check("1", "1e50", "1", "1")
+  findings.check("1.010025", "1", "1.0049999", "1.0050001")
+  findings.record(Number(-1), :both_refused)
+  findings.record(Number(7), :unchecked("the calculator quit"))
+  expect render(findings, rules, 3) == """
+    7 inputs: 0 right, 4 wrong, 1 undecided, 1 unchecked, 1 refused by both
+
+    Wrong, by units in the last place (the worst 3 of 4)
+        units  input   shown    correct
+    >=9.99e51  1       1.00e50  1.00
+           12  0.0001  0.0112   0.0100
+            1  1e6     1.01e3   1.00e3
+
+    Undecided at 8 digits
+    input     shown  low rounds to  high rounds to
+    1.010025  1.00   1.00           1.01
+
+    Unchecked
+    input  reason
+    7      the calculator quit
+
+    """
+}
+
+test "the exit code is 0 only if something was right and nothing is open" {
+  var findings = Findings()
+  findings.record(Number(-1), :both_refused)
+  expect findings.exit_code() == 3
+  findings.check("4", "2", "2", "2")
+  expect findings.exit_code() == 0
+  findings.check("5", "2", "2", "3")
+  expect findings.exit_code() == 3
+  findings.check("9", "2", "3", "3")
+  expect findings.exit_code() == 1
+}
