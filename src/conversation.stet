@@ -1,0 +1,79 @@
+// What has passed between this program and one helper process. This is where replies are paired
+// with their inputs. A process has one question at a time, so a crash has just one suspect.
+import streams
+import ./protocol { Reply, Request }
+
+// Room for a tag and two of the longest numbers.
+const max_line_bytes = 65_536
+const quoted_bytes = 60
+
+// `trial` is the position of an input in the run.
+pub data Job { trial: Size, request: Request }
+pub data Paired { trial: Size, reply: Reply }
+
+pub type Conversation {
+  pub readonly job: Job? = none,
+  // Why the process can't be trusted any more. Nothing that it says afterward is used.
+  pub readonly complaint: Text? = none,
+  has_replied: Bool = false,
+  lines: streams.LineReader,
+}
+
+pub fn Conversation.new() -> Conversation {
+  Conversation { lines: streams.LineReader.new_fail_fast(max_line_bytes) }
+}
+
+pub fn Conversation.is_ready(self) -> Bool { @job is none and @complaint is none }
+
+// Returns the line to send.
+pub fn Conversation.ask(edit self, job: Job) -> Text {
+  require @is_ready()
+
+  @job = job
+  job.request.line()
+}
+
+// Takes some of the process's output, which may end anywhere. A line counts only once its newline
+// arrives, since a number that was cut short by a crash would look like a wrong answer.
+pub fn Conversation.hear(edit self, take bytes: List<u8>) -> Paired? {
+  var paired: Paired? = none
+  while @complaint is none and @next_line(edit bytes) is some(line) {
+    if @hear_line(line) is some(heard) { paired = heard }
+  }
+
+  paired
+}
+
+fn Conversation.next_line(edit self, edit bytes: List<u8>) -> Text? {
+  has_line = @lines.next_from_buffer(edit bytes, false) catch _ {
+    @complaint = "sent a line of over {max_line_bytes.with_commas()} bytes"
+    return none
+  }
+
+  if has_line { @lines.line().utf8_lossy() } else { none }
+}
+
+fn Conversation.hear_line(edit self, line: Str) -> Paired? {
+  job = @job else {
+    @complaint = "spoke out of turn: {quoted(line)}"
+    return none
+  }
+
+  reply = job.request.read_reply(line) catch bad {
+    @complaint = "{bad.complaint}: {quoted(line)}"
+    return none
+  }
+
+  paired = Paired { trial: job.trial, reply }
+  @job = none
+  @has_replied = true
+  paired
+}
+
+fn quoted(line: Str) -> Text {
+  "\"{line.first_bytes(quoted_bytes)}{if line.size > quoted_bytes { "..." } else { "" }}\""
+}
+
+// Whether the end of the process can be blamed on the open question. If it has answered others, it
+// may have been on its way out already, so the question deserves a fresh process.
+pub fn Conversation.is_first_question(self) -> Bool { not @has_replied }
