@@ -20,6 +20,12 @@ pub fn Question.role(self) -> Role {
   }
 }
 
+pub fn Question.input(self) -> Number {
+  match self {
+    :calculate(input) | :bound(input, _) => input
+  }
+}
+
 // A question, and the tag that its reply has to begin with.
 pub data Request { tag: Int, question: Question }
 

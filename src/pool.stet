@@ -1,0 +1,184 @@
+// The helper processes: starting them, handing out questions, and replacing those that fail.
+import children { Children }
+import exec
+import io
+import tasks
+import ./conversation { Conversation, Job, Paired }
+import ./protocol { Question, Request, Role }
+
+// How long a helper gets to exit by itself once its input is closed, or after SIGTERM.
+const grace = 1s
+
+pub type Words = List<Text> where it.size > 0
+
+pub data Helpers {
+  calculator: Words,
+  reference: Words,
+  copies: Int,        // of each
+  timeout: Duration,  // for one reply
+} where copies >= 1
+
+pub data CannotStart { role: Role, reason: Text }
+
+type Worker { role: Role, conversation: Conversation }
+
+pub type Pool {
+  helpers: Helpers,
+  processes: Children<Int>,
+  workers: Map<Int, Worker> = Map(),  // These have the same keys as the processes.
+  queues: Map<Role, Deque<(Size, Question)>> = Map(),
+  last_key: Int = 0,
+  // Tags are unique in the whole run, so even if a helper relays to a device that outlives it, a
+  // late reply can't pass for the answer to a later question.
+  last_tag: Int = 0,
+}
+
+pub fn Pool.new(take helpers: Helpers) -> Pool {
+  Pool { helpers, processes: Children<Int>.new(max_queued_bytes: 1 << 20) }
+}
+
+// Queues a question. `wait` will return exactly one reply to it, paired with `trial`.
+pub fn Pool.ask(edit self, trial: Size, take question: Question) {
+  @queues.get_or_insert(question.role(), Deque()).push_back((trial, question))
+}
+
+// Sends what it can, and waits until something happens or the task is canceled. Returns the replies
+// that came, if any.
+pub fn Pool.wait(edit self) -> List<Paired> {
+  for role in Role.all { @hand_out(role) }
+  @processes.wait()
+
+  var replies = List<Paired>()
+  while @processes.next() is some(event) {
+    reply = match take event {
+      :output(key, bytes) => @on_output(key, bytes)
+      :exited(key, result) => @on_exit(key, result.status)
+      :error(_, _) | :writable(_) => none
+    }
+
+    if reply is some(paired) { replies.push(paired) }
+  }
+
+  replies
+}
+
+// Closes the helpers' input, and stops any that don't take the hint.
+pub fn Pool.finish(edit self) {
+  for key, _ in @workers {
+    @processes.close(key)
+    @processes.set_time_limit(key, grace)
+  }
+
+  while not @processes.is_empty() and not tasks.is_canceled() {
+    @processes.wait()
+    while @processes.next() is not none {}
+  }
+
+  @processes.stop_all()
+}
+
+fn Pool.hand_out(edit self, role: Role) {
+  while @queues.get(role) is some(queue) and not queue.is_empty() {
+    key = @ready_worker(role) else return
+    (trial, question) = @queues.get_or_insert(role, Deque()).pop_front() else panic("it has one")
+    @send(key, trial, question)
+  }
+}
+
+// Finds an idle worker, or starts one if there's room.
+fn Pool.ready_worker(edit self, role: Role) -> Int? {
+  for key, worker in @workers {
+    if worker.role == role and worker.conversation.is_ready() { return key }
+  }
+
+  if @workers.count((_, worker) => worker.role == role) < @helpers.copies {
+    @start(role)
+  } else {
+    none
+  }
+}
+
+fn Pool.start(edit self, role: Role) -> Int {
+  words = match role {
+    :calculator => @helpers.calculator
+    :reference => @helpers.reference
+  }
+
+  options = exec.Start {
+    input: :pipe,
+    output: :pipe,
+    error: :inherit,
+    // The terminal's Ctrl-C doesn't reach a tree, and whatever a helper starts ends with it.
+    group: :tree(0s),
+    input_permit: exec.any_input(),
+  }
+
+  started = exec.start(exec.any_program(words[0], words[1..]), options)
+  match started {
+    :started(_) => {}
+    :not_runnable => fail CannotStart { role, reason: "{words[0]} isn't a program that can be run" }
+    :failed(cause) => fail CannotStart { role, reason: "{words[0]}: {cause}" }
+  }
+
+  @last_key += 1
+  if not @processes.add(@last_key, started, stop: exec.StopOptions { grace }) {
+    panic("keys are never reused")
+  }
+
+  @workers[@last_key] = Worker { role, conversation: Conversation() }
+  @last_key
+}
+
+fn Pool.send(edit self, key: Int, trial: Size, question: Question) {
+  @last_tag += 1
+  edit worker = @workers.get(key) else panic("the caller found this worker")
+  line = worker.conversation.ask(Job { trial, request: Request { tag: @last_tag, question } })
+
+  // A process that doesn't take the line will exit or time out, and `on_exit` deals with both.
+  _ = @processes.send(key, line)
+  @processes.set_time_limit(key, @helpers.timeout)
+}
+
+fn Pool.on_output(edit self, key: Int, take bytes: List<u8>) -> Paired? {
+  edit worker = @workers.get(key) else panic("a worker is kept until its process exits")
+  if worker.conversation.complaint is not none { return none }  // It's being stopped already.
+
+  paired = worker.conversation.hear(bytes)
+  if worker.conversation.complaint is not none {
+    @processes.stop(key)
+  } else if paired is not none {
+    @processes.set_time_limit(key, forever)
+  }
+
+  paired
+}
+
+fn Pool.on_exit(edit self, key: Int, status: exec.ExitStatus) -> Paired? {
+  worker = @workers.swap_remove(key) else panic("a worker is kept until its process exits")
+  complaint = worker.conversation.complaint else describe(status, @helpers.timeout)
+  job = worker.conversation.job else {
+    io.print_error("lastdigit: between questions, the {worker.role} {complaint}")
+    return none
+  }
+
+  warning = "lastdigit: at {job.request.question.input()}, the {worker.role} {complaint}"
+  if worker.conversation.is_first_question() {
+    io.print_error(warning)
+    return Paired { trial: job.trial, reply: :failed(complaint) }
+  }
+
+  io.print_error("{warning} (asking a fresh copy)")
+  fresh = @start(worker.role)
+  @send(fresh, job.trial, job.request.question)
+  none
+}
+
+fn describe(status: exec.ExitStatus, timeout: Duration) -> Text {
+  match status {
+    :exited(code) => "exited with code {code}"
+    :killed(signal) => "was killed by signal {signal}"
+    :timed_out => "didn't reply within {timeout}"
+    :needs_terminal => "tried to use the terminal"
+    :not_runnable | :too_large | :canceled | :failed(_) => "was lost: {status}"
+  }
+}

@@ -1,0 +1,57 @@
+import exec { FakeExec, FakeStreams, Script, ScriptStep, Scripts }
+import ./number { Number }
+
+with Exec, Scripts = FakeExec.new(), Net = FakeStreams.new()
+
+// Says what the next calculator process does once it has read its first question.
+fn next_calculator(steps: [ScriptStep], code: Int = 0) {
+  var script = Script { code, steps: [:read_until("\n")] }
+  script.steps.extend(steps)
+  Exec.register_once("calc", script)
+}
+
+// Asks about the inputs 100, 101 and so on, and returns the replies as they came.
+fn replies_to(count: Size, copies: Int = 1) -> List<Paired> {
+  var pool = Pool(Helpers { calculator: ["calc"], reference: ["ref"], copies, timeout: 5s })
+  for trial in 0..count { pool.ask(trial, :calculate(Number(100 + trial))) }
+  var replies = List<Paired>()
+  while replies.size < count { replies.append(pool.wait()) }
+  pool.finish()
+  replies
+}
+
+fn answered(trial: Size, answer: Int) -> Paired { Paired { trial, reply: :answer(Number(answer)) } }
+
+test "replies that overtake each other keep their inputs" {
+  next_calculator([:sleep(3s), :stdout("1 70\n"), :read_to_end])
+  next_calculator([:stdout("2 71\n"), :read_until("3 102\n"), :stdout("3 72\n"), :read_to_end])
+  expect replies_to(3, copies: 2) == [answered(1, 71), answered(2, 72), answered(0, 70)]
+  expect Exec.calls.size == 2
+}
+
+test "a crash fails its own input, and half a number isn't an answer" {
+  next_calculator([:stdout("1 7")], code: 9)
+  next_calculator([:stdout("2 71\n"), :read_to_end])
+  expect replies_to(2)
+    == [Paired { trial: 0, reply: :failed("exited with code 9") }, answered(1, 71)]
+}
+
+test "a helper that hangs is replaced" {
+  next_calculator([:sleep(1h), :stdout("1 70\n")])
+  next_calculator([:stdout("2 71\n"), :read_to_end])
+  expect replies_to(2)
+    == [Paired { trial: 0, reply: :failed("didn't reply within 5s") }, answered(1, 71)]
+}
+
+test "an input isn't blamed for what a used process does" {
+  trouble: ScriptStep = each(:sleep(1s), :sleep(1h), :stdout("1 70\n"))
+  next_calculator([:stdout("1 70\n"), :read_until("\n"), trouble])
+  next_calculator([:stdout("3 71\n"), :read_to_end])
+  expect replies_to(2) == [answered(0, 70), answered(1, 71)]
+  expect Exec.stdin_of(1) == "3 101\n"
+}
+
+test "a program that can't be run is a failure of the whole run" {
+  Exec.register("calc", Script { runnable: false })
+  expect replies_to(1) fails CannotStart { role: :calculator, .. }
+}
