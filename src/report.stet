@@ -14,6 +14,11 @@ pub fn render(findings: Findings, rules: Rules, top: Size) -> Text {
     + unchecked_section(findings)
 }
 
+pub fn ending(unfinished: Int) -> Text {
+  if unfinished == 0 { return "" }
+  "\nStopped early, with {unfinished.with_noun("more input", "more inputs")} under way.\n"
+}
+
 fn summary(findings: Findings) -> Text {
   var line = "{findings.total().with_noun("input", "inputs")}: {findings.right.with_commas()} right"
   line.add(", {findings.wrong.size.with_commas()} wrong")

@@ -1,0 +1,52 @@
+// Stand-ins for the helpers, which run on a simulated machine. They all work out 1 / x.
+import big { Integer }
+import io
+import tasks
+import ./display { Display }
+import ./number { Number }
+import ./helpers { parsed }
+
+// Runs the stand-in with this name.
+pub fn helper(name: Str) -> u8 {
+  io.each_stdin_line(line => {
+    text = line.utf8_lossy()
+    words = text.words().list()
+    io.write_stdout("{words[0]} {reply(name, words[1..])}\n")
+  }) catch _ {
+    return 9
+  }
+
+  0
+}
+
+type Crash {}
+
+fn reply(name: Str, question: [Str]) -> Text {
+  x = parsed(question[0])
+
+  // Some inputs take longer than others, so replies from different copies overtake each other.
+  _ = tasks.sleep(Duration.from_ms(question[0].bytes.sum(byte => Int(byte)) * 37 % 50))
+  if x.is_zero() { return "error" }
+  match name {
+    "ref" | "loose" => {
+      digits = question[1].to_int() else panic("a reference is given a precision")
+      low = reciprocal(x, digits, :floor)
+      slack = Number(if name == "loose" { 1 } else { 0 }, low.exponent)
+      "{low.sub(slack)} {reciprocal(x, digits, :ceiling).add(slack)}"
+    }
+    "crashing" if is_between(x, 7, 8) => fail Crash {}
+    "weak" if is_between(x, 7, 8) => "{reciprocal(x, 30, :down).add(Number(2, -4))}"
+    else => "{reciprocal(x, 30, :down)}"
+  }
+}
+
+pub fn is_between(x: Number, low: Int, high: Int) -> Bool {
+  x.compare(Number(low)) >= 0 and x.compare(Number(high)) < 0
+}
+
+fn reciprocal(x: Number, digits: Int, rounding: Round) -> Number {
+  scale = digits + 20
+  coefficient =
+    Integer.from_int(10).pow(scale).div_rounded(x.coefficient, rounding) else panic("x is 0")
+  Display { digits, rounding }.round(Number { coefficient, exponent: -scale - x.exponent })
+}
