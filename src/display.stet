@@ -18,11 +18,13 @@ pub fn Display.round(self, number: Number) -> Number {
   round_to_place(number, @last_place(number), @rounding)
 }
 
-// The number as the display spells it, with any zeros at its end.
-pub fn Display.spell(self, number: Number) -> Text {
+// The rounded number with just the digits that are displayed, so equal values give `==` results.
+pub fn Display.show(self, number: Number) -> Number {
   // A carry, as from 9.996 to 10.00, leaves one zero too many, which rounding again drops.
-  "{@round(@round(number))}"
+  @round(@round(number))
 }
+
+pub fn Display.spell(self, number: Number) -> Text { "{@show(number)}" }
 
 pub fn round_to_place(number: Number, place: Place, rounding: Round) -> Number {
   coefficient = if place <= number.exponent {

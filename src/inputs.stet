@@ -1,5 +1,6 @@
 // Where a run's inputs come from.
 import ./number { Number }
+import ./search { Search }
 
 pub data BadLine { line_number: Int }
 
@@ -18,13 +19,26 @@ pub fn parse_list(text: Str) -> List<Number> {
 expect parse_list("# edges\n1.0\r\n\n -2 # two") == [Number(10, -1), Number(-2)]
 expect parse_list("1\n\n2 3") fails BadLine { line_number: 3 }
 
-pub type Inputs { listed: List<Number>, listed_taken: Size = 0 }
+// The inputs that the user listed, and then those that a search generates.
+pub type Inputs {
+  listed: List<Number>,
+  listed_taken: Size = 0,
+  search: Search?,
+  left_to_generate: Size,
+}
 
-pub fn Inputs.new(take listed: List<Number>) -> Inputs { Inputs { listed } }
+pub fn Inputs.new(take listed: List<Number>, take search: Search?, count: Size) -> Inputs {
+  Inputs { listed, search, left_to_generate: count }
+}
 
 // Returns none once there are no more.
 pub fn Inputs.next(edit self) -> Number? {
-  input = try @listed.get(@listed_taken)
-  @listed_taken += 1
-  input
+  if @listed.get(@listed_taken) is some(input) {
+    @listed_taken += 1
+    return input
+  }
+
+  if @left_to_generate == 0 { return none }
+  @left_to_generate -= 1
+  if edit @search is some(search) { search.next() } else { none }
 }

@@ -5,14 +5,17 @@ import shlex
 import sockets
 import tasks
 import ./display { Digits, Display }
+import ./domain { Domain }
 import ./hunt { Hunt, window_size }
 import ./inputs { BadLine, Inputs }
 import ./number { Number, lowest_place, max_written_exponent }
 import ./pool { CannotStart, Helpers, Pool, Words }
 import ./report
+import ./search { Search }
 import ./trial { Rules }
 
 type CommandLine = Text where is_command(it), "must name a program, and close its quotes"
+type NumberText = Text where Number.parse(it) is not none, "must be a decimal number"
 type Places = Int where 0 <= it <= max_written_exponent
 type Copies = Int where 1 <= it <= window_size
 type Timeout = Duration where it > 0s, "must be more than 0s"
@@ -22,6 +25,10 @@ data Options {
   file: cli.FileOrDash?,       // inputs to check, one on each line
   calculator: CommandLine,     // reads "TAG X", and replies "TAG Y"
   reference: CommandLine,      // reads "TAG X DIGITS", and replies "TAG LOW HIGH"
+  from: NumberText?,           // generate inputs from this number
+  to: NumberText?,             // up to this one
+  count: Size = 1000,          // how many inputs to generate
+  seed: Int = 1,               // another seed generates other inputs
   digits: Digits = 10,         // significant digits on the display
   places: Places?,             // show at most this many digits after the point
   rounding: Round = :half_up,  // half_up, half_even, half_down, up, down, ceiling or floor
@@ -29,12 +36,18 @@ data Options {
   copies: Copies = 4,          // how many processes of each helper to run
   timeout: Timeout = 10s,      // how long to wait for one reply
   top: Size = 20,              // how many errors to list
-} where digits <= max_digits, "--max-digits is below --digits"
+}
+  where digits <= max_digits, "--max-digits is below --digits",
+    (from is none) == (to is none), "--from and --to go together",
+    file is not none or from is not none, "give a FILE of inputs, or --from and --to"
 
 Options is cli.Cli {
   file as "FILE",
   calculator as "-c --calculator COMMAND",
   reference as "-r --reference COMMAND",
+  from as "--from X",
+  to as "--to X",
+  count as "-n --count",
   rounding as "--rounding MODE",
   copies as "-j --copies"
 }
@@ -69,9 +82,20 @@ fn read_list(file: cli.FileOrDash) -> List<Number> {
   }
 }
 
+fn number_of(text: NumberText) -> Number {
+  Number.parse(text) else panic("its type says that it's a number")
+}
+
+fn Options.search(self) -> Search? {
+  (from, to) = (try @from, try @to)
+  domain = Domain.between(number_of(from), number_of(to), @digits)
+    else fail Refusal { message: "there's no {@digits}-digit number from {from} up to {to}" }
+  Search(domain, @seed)
+}
+
 fn gather_inputs(options: Options) -> Inputs {
-  file = options.file else fail Refusal { message: "give a file of inputs" }
-  Inputs(read_list(file))
+  listed = if options.file is some(file) { read_list(file) } else { List<Number>() }
+  Inputs(listed, options.search(), options.count)
 }
 
 fn complain(message: Str) -> u8 {

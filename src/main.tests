@@ -80,6 +80,13 @@ test "many copies at once keep every reply with its input" with scenarios {
   })
 }
 
+test "generated inputs follow the listed ones" with scenarios {
+  with_tool(() => {
+    expect run_command("-c good -r ref in --from -5 --to 5 -n 40").stdout
+      == "42 inputs: 41 right, 0 wrong, 0 undecided, 0 unchecked, 1 refused by both\n"
+  })
+}
+
 test "Ctrl-C reports what has been found, even behind a stuck input" with scenarios {
   with_tool(() => {
     Exec.register_once("stuck", Script { steps: [:sleep(1h)] })
@@ -101,6 +108,12 @@ test "a run that can't begin exits with 2" with scenarios {
     expect run_command("-c good -r ref x") == refusal("\"x\": no such file or folder")
     expect run_command("-c good -r ref -", input: "1\none")
       == refusal("-: line 2 isn't a decimal number")
+    expect run_command("-c good -r ref --from 2 --to 1")
+      == refusal("there's no 10-digit number from 2 up to 1")
+    for range in ["", "--from 1", "--to 1", "--from one --to 2"] {
+      expect run_command("-c good -r ref {range}").exit_code == 2
+    }
+
     for options in ["-c ''", "-c \"'a\"", "--digits 0", "--max-digits 9", "--timeout 0s", "-j 0"] {
       expect run_command("-c good -r ref in {options}").exit_code == 2
     }

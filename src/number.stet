@@ -86,15 +86,6 @@ pub fn Number.compare(self, other: Number) -> Int {
   @sub(other).coefficient.sign()
 }
 
-// The same value, with no zeros at the end of its coefficient. Equal values give `==` results.
-pub fn Number.trimmed(self) -> Number {
-  if @is_zero() { return Number(0) }
-  digits = @coefficient.decimal()
-  last = digits.bytes.find_last_where(digit => digit != '0') else panic("it isn't zero")
-  coefficient = Integer.parse_decimal(digits[..last + 1], digits.size) else panic("it's digits")
-  Number { coefficient, exponent: @exponent + (digits.size - 1 - last) }
-}
-
 // Prints every digit of the coefficient and no others, so 1.50 keeps its last zero.
 pub Number is Shown {
   fn text(self) -> Text {

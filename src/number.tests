@@ -31,9 +31,3 @@ test "comparing sees digits that a float would lose" {
   expect parsed("1.00000000000000000000000000001").compare(parsed("1")) == 1
   expect parsed("-1e400").compare(parsed("-1e-400")) == -1
 }
-
-test "trimming gives each value one form" (coefficient: i32, exponent: SmallPlace) {
-  plain = Number(coefficient, exponent)
-  expect Number(Int(coefficient) * 100, exponent - 2).trimmed() == plain.trimmed()
-  expect plain.trimmed().compare(plain) == 0
-}

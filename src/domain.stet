@@ -1,0 +1,63 @@
+// The inputs that may be generated: the numbers in a range that fit the calculator's digits.
+import big { Integer }
+import random { Rng }
+import ./display { Digits, Display }
+import ./number { Number }
+
+pub type Domain { pub readonly low: Number, pub readonly high: Number, keypad: Display }
+
+// Returns none if no number from `from` to `to` fits in that many digits.
+pub fn Domain.between(from: Number, to: Number, digits: Digits) -> Domain? {
+  // Without a finest place, there would be no end of ever smaller inputs next to zero.
+  finest_place = min(0, min(from.first_place(), to.first_place())) - 2 * digits
+  keypad = Display { digits, finest_place }
+  low = Display { ..keypad, rounding: :ceiling }.show(from)
+  high = Display { ..keypad, rounding: :floor }.show(to)
+  if low.compare(high) <= 0 { Domain { low, high, keypad } } else { none }
+}
+
+// Rounds a number to the nearest input, or returns none if that's out of range.
+pub fn Domain.admit(self, number: Number) -> Number? {
+  input = @keypad.show(number)
+  if @low.compare(input) <= 0 and input.compare(@high) <= 0 { input } else { none }
+}
+
+// The next input above this one.
+pub fn Domain.after(self, input: Number) -> Number? {
+  nudged = input.add(Number(1, @keypad.finest_place))
+  @admit(Display { ..@keypad, rounding: :ceiling }.round(nudged))
+}
+
+// Picks an input at random, or returns none if the pick was out of range.
+pub fn Domain.anywhere(self, edit rng: Rng) -> Number? {
+  @admit(if rng.below(2) == 0 { @by_value(edit rng) } else { @by_magnitude(edit rng) })
+}
+
+fn Domain.by_value(self, edit rng: Rng) -> Number {
+  width = @high.sub(@low)
+  digits = @keypad.digits + 2
+  coefficient = width.coefficient.mul(random_digits(edit rng, 0, digits))
+  @low.add(Number { coefficient, exponent: width.exponent - digits })
+}
+
+// Gives each power of ten the same chance, since `by_value` nearly always picks from the largest.
+fn Domain.by_magnitude(self, edit rng: Rng) -> Number {
+  takes_low = @high.is_zero() or not @low.is_zero() and rng.below(2) == 0
+  (end, other) = if takes_low { (@low, @high) } else { (@high, @low) }
+  sign = end.coefficient.sign()
+  far = end.first_place()
+  near = if other.coefficient.sign() == sign { other.first_place() } else { @keypad.finest_place }
+  first_place = rng.between(min(near, far), max(near, far))
+  first_digit = rng.between(1, 9)
+  Number {
+    coefficient: random_digits(edit rng, first_digit, @keypad.digits - 1).mul_int(sign),
+    exponent: first_place - (@keypad.digits - 1),
+  }
+}
+
+// The digit `first`, followed by `count` random digits.
+fn random_digits(edit rng: Rng, first: Int, count: Int) -> Integer {
+  var number = Integer.from_int(first)
+  for _ in 0..count { number = number.mul_int(10).add_int(rng.below(10)) }
+  number
+}

@@ -1,0 +1,58 @@
+import ./helpers { SmallPlace, parsed }
+
+fn search_of(from: Str, to: Str, digits: Int, seed: Int = 1) -> Search {
+  Search(Domain.between(parsed(from), parsed(to), digits) else panic("the range is empty"), seed)
+}
+
+fn Search.first_inputs(edit self, count: Int) -> List<Number> {
+  var inputs = List<Number>()
+  while inputs.size < count and @next() is some(input) { inputs.push(input) }
+  inputs
+}
+
+test "the ends and the landmarks come first" {
+  var search = search_of("-0.12345", "99.99", 3)
+  expect search.first_inputs(4).map(input => "{input}") == ["-0.123", "99.9", "0.00", "1.00"]
+}
+
+test "a small range is tried in full, and then the search ends" {
+  (from, to, count) = each(
+    ("1", "10", 91),
+    ("-11", "-0.98", 94),
+    ("5", "5", 1),
+    ("0", "0", 1),
+    ("-0.001", "0.001", 2 * (99 + 90 + 90 + 1) + 1),
+  )
+  var search = search_of(from, to, 2)
+  expect search.first_inputs(1000).size == count
+}
+
+test "a range may hold no input at all" {
+  expect Domain.between(parsed("1.01"), parsed("1.09"), 2) is none
+  expect Domain.between(parsed("2"), parsed("1"), 2) is none
+}
+
+test "every magnitude gets a turn" {
+  var search = search_of("1e-9", "9e9", 10)
+  expect Set.of(search.first_inputs(500).map(input => input.first_place())).size == 19
+}
+
+type FewDigits = Int where 1 <= it <= 4
+
+test "inputs are in range, fit the digits and never repeat" (
+  a: (i16, SmallPlace),
+  b: (i16, SmallPlace),
+  digits: FewDigits,
+  seed: Int,
+) {
+  var from = Number(a.0, a.1), to = Number(b.0, b.1)
+  if from.compare(to) > 0 { swap(edit from, edit to) }
+  domain = Domain.between(from, to, digits) else return
+  var search = Search(domain, seed)
+  inputs = search.first_inputs(30)
+  for index, input in inputs {
+    expect from.compare(input) <= 0 and input.compare(to) <= 0
+    expect input.coefficient.magnitude.decimal().size <= digits
+    expect inputs[..index].all(earlier => earlier.compare(input) != 0)
+  }
+}
