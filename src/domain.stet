@@ -33,6 +33,14 @@ pub fn Domain.anywhere(self, edit rng: Rng) -> Number? {
   @admit(if rng.below(2) == 0 { @by_value(edit rng) } else { @by_magnitude(edit rng) })
 }
 
+// Picks an input near this one. The step may be in any of its places, so that a search can both
+// climb a broad slope and comb through the closest neighbors.
+pub fn Domain.near(self, input: Number, edit rng: Rng) -> Number? {
+  finest = if input.is_zero() { @keypad.finest_place } else { @keypad.last_place(input) }
+  place = finest + rng.below(@keypad.digits)
+  @admit(input.add(Number(rng.between(-9, 9), place)))
+}
+
 fn Domain.by_value(self, edit rng: Rng) -> Number {
   width = @high.sub(@low)
   digits = @keypad.digits + 2

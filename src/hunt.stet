@@ -6,8 +6,9 @@ import ./inputs { Inputs }
 import ./pool { Pool }
 import ./trial { Rules, Trial }
 
-// How many trials are under way at once. They're recorded in the order that they began, so the
-// report doesn't depend on which helper happened to be quickest.
+// How many trials are under way at once. They're recorded in the order that they began, and each
+// record makes room for one new input. So neither the inputs nor the report depend on which helper
+// happened to be quickest.
 pub const window_size = 128
 
 pub type Hunt {
@@ -65,6 +66,7 @@ fn Hunt.record_oldest(edit self) -> Bool {
   trial = @window.first() else return false
   :done(outcome) = trial.stage else return false
   @findings.record(trial.input, outcome)
+  if outcome is :right(settled) | :wrong(settled) { @inputs.learn(trial.input, settled.miss) }
   _ = @window.pop_front()
   @window_start += 1
   true

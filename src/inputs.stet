@@ -1,6 +1,7 @@
 // Where a run's inputs come from.
 import ./number { Number }
 import ./search { Search }
+import ./verdict { Miss }
 
 pub data BadLine { line_number: Int }
 
@@ -41,4 +42,8 @@ pub fn Inputs.next(edit self) -> Number? {
   if @left_to_generate == 0 { return none }
   @left_to_generate -= 1
   if edit @search is some(search) { search.next() } else { none }
+}
+
+pub fn Inputs.learn(edit self, input: Number, miss: Miss) {
+  if edit @search is some(search) { search.learn(input, miss) }
 }

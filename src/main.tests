@@ -87,6 +87,16 @@ test "generated inputs follow the listed ones" with scenarios {
   })
 }
 
+// The weak spot has 1,000 of the 54,001 inputs, so 600 blind picks would hit it about 6 times.
+test "the hunt closes in on a weak spot, in the same way however many copies run" with scenarios {
+  with_tool(() => {
+    command = "-c weak -r ref in --digits 4 --from 0.001 --to 1000 -n 600 --top 600"
+    alone = run_command("{command} -j 1")
+    expect alone.stdout.lines().count(line => line.starts_with("    2  7.")) > 50
+    expect run_command("{command} -j 5") == alone
+  })
+}
+
 test "Ctrl-C reports what has been found, even behind a stuck input" with scenarios {
   with_tool(() => {
     Exec.register_once("stuck", Script { steps: [:sleep(1h)] })

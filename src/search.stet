@@ -1,15 +1,26 @@
-// Chooses new inputs.
+// Chooses new inputs: about half of them near the worst errors so far, and the rest anywhere.
 import random { Rng }
+import ./display { Display }
 import ./domain { Domain }
 import ./number { Number }
+import ./verdict { Miss }
 
 // After this many random picks that are used or out of range, the domain is probably nearly spent.
 const max_picks = 20
+
+const max_leads = 16
+
+// A region's inputs have the same sign, magnitude and first digit. Each has one lead at most, or
+// the neighbors of a single bad input would soon crowd out every other weak spot.
+const regions = Display { digits: 1, rounding: :down }
+
+data Lead { region: Number, input: Number, miss: Miss }
 
 pub type Search {
   domain: Domain,
   rng: Rng,
   landmarks: List<Number>,  // Those that are left to try, last first.
+  leads: List<Lead> = [],   // worst first
   used: Set<Number> = Set(),
   sweep: Number?,  // Every input below this one is used. It's none once they all are.
 }
@@ -22,6 +33,20 @@ pub fn Search.new(take domain: Domain, seed: Int) -> Search {
   Search { rng: random.new(seed), landmarks, sweep: domain.low, domain }
 }
 
+// Notes how far off the calculator was at an input.
+pub fn Search.learn(edit self, input: Number, miss: Miss) {
+  if miss.drift.is_zero() or @domain.admit(input) is none { return }
+  region = regions.show(input)
+  if @leads.find_where(lead => lead.region == region) is some(rival) {
+    if not miss.is_worse_than(@leads[rival].miss) { return }
+    _ = @leads.remove(rival)
+  }
+
+  rank = @leads.partition_point(lead => not miss.is_worse_than(lead.miss))
+  @leads.insert(rank, Lead { region, input, miss })
+  @leads.truncate(max_leads)
+}
+
 // Returns an input that it hasn't returned before, or none if there are no more.
 pub fn Search.next(edit self) -> Number? {
   while @landmarks.pop() is some(input) {
@@ -29,7 +54,7 @@ pub fn Search.next(edit self) -> Number? {
   }
 
   for _ in 0..max_picks {
-    if @domain.anywhere(edit @rng) is some(input) and @used.add(input) { return input }
+    if @pick() is some(input) and @used.add(input) { return input }
   }
 
   while @sweep.take() is some(input) {
@@ -38,4 +63,13 @@ pub fn Search.next(edit self) -> Number? {
   }
 
   none
+}
+
+fn Search.pick(edit self) -> Number? {
+  if @leads.is_empty() or @rng.below(2) == 0 { return @domain.anywhere(edit @rng) }
+
+  // The lower of two draws favors the worst leads.
+  first_draw = @rng.below(@leads.size)
+  rank = min(first_draw, @rng.below(@leads.size))
+  @domain.near(@leads[rank].input, edit @rng)
 }

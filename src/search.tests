@@ -1,3 +1,5 @@
+import big { Integer }
+import ./fakes { is_between }
 import ./helpers { SmallPlace, parsed }
 
 fn search_of(from: Str, to: Str, digits: Int, seed: Int = 1) -> Search {
@@ -37,6 +39,48 @@ test "every magnitude gets a turn" {
   expect Set.of(search.first_inputs(500).map(input => input.first_place())).size == 19
 }
 
+fn off_by(units: Int) -> Miss {
+  Miss { units: Integer.from_int(units), drift: Number(units) }
+}
+
+test "inputs gather near an error" {
+  var search = search_of("0", "9e9", 10)
+  search.learn(Number(1_234_567_890), off_by(1))
+  expect search.first_inputs(400).count(input => is_between(input, 1_234_000_000, 1_235_000_000))
+    > 50
+}
+
+test "one weak spot doesn't crowd out another" {
+  var search = search_of("0", "9000", 10)
+  search.learn(Number(25), off_by(1))
+  for step in 0..100 {
+    search.learn(Number(7000 + step), off_by(200 - (step - 50).abs()))
+  }
+
+  expect search.leads.map(lead => "{lead.input}") == ["7050", "25"]
+}
+
+test "exact answers, and listed inputs outside the range, aren't leads" {
+  var search = search_of("0", "10", 10)
+  search.learn(Number(4), off_by(0))
+  search.learn(Number(11), off_by(5))
+  expect search.leads.is_empty()
+}
+
+// By chance alone, the best of these inputs would be about a million from the peak.
+test "the search climbs to the worst input" {
+  peak = 6_283_185_307
+  var search = search_of("1e9", "9e9", 10, each(1..=3)), closest = peak
+  for _ in 0..3000 {
+    input = search.next() else panic("the range has billions of inputs")
+    distance = ((input.coefficient.to_int() else panic("it has ten digits")) - peak).abs()
+    closest = min(closest, distance)
+    search.learn(input, off_by(10_000_000_000 - distance))
+  }
+
+  expect closest < 1000
+}
+
 type FewDigits = Int where 1 <= it <= 4
 
 test "inputs are in range, fit the digits and never repeat" (
@@ -49,7 +93,9 @@ test "inputs are in range, fit the digits and never repeat" (
   if from.compare(to) > 0 { swap(edit from, edit to) }
   domain = Domain.between(from, to, digits) else return
   var search = Search(domain, seed)
-  inputs = search.first_inputs(30)
+  var inputs = search.first_inputs(10)
+  for index, input in inputs { search.learn(input, off_by(index)) }
+  inputs.append(search.first_inputs(20))
   for index, input in inputs {
     expect from.compare(input) <= 0 and input.compare(to) <= 0
     expect input.coefficient.magnitude.decimal().size <= digits
