@@ -60,7 +60,8 @@ fn Conversation.hear_line(edit self, line: Str) -> Paired? {
   }
 
   reply = job.request.read_reply(line) catch bad {
-    @complaint = "{bad.complaint}: {quoted(line)}"
+    // The tag is left out, since it depends on timing and the report shouldn't.
+    @complaint = "{bad.complaint}: {quoted(line.trim_prefix("{job.request.tag} "))}"
     return none
   }
 

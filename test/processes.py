@@ -1,0 +1,102 @@
+#!/usr/bin/env python3
+"""Runs the built program against real helpers that misbehave. The function is always y = x."""
+import os
+import signal
+import subprocess
+import time
+from pathlib import Path
+
+Path("reference.sh").write_text('while read -r tag x digits; do echo "$tag $x $x"; done')
+
+
+def start(calculator, count, *options):
+    Path("calculator.sh").write_text(calculator)
+    Path("inputs").write_text("\n".join(map(str, range(1, count + 1))))
+    command = [os.environ["PROGRAM"], "-c", "sh calculator.sh", "-r", "sh reference.sh", "inputs"]
+    return subprocess.Popen(
+        [*command, *options], stdout=subprocess.PIPE, stderr=subprocess.DEVNULL, text=True,
+        preexec_fn=restore_signals)
+
+
+def restore_signals():
+    """A background job, or one under nohup, starts with these ignored."""
+    for sign in [signal.SIGINT, signal.SIGHUP]:
+        signal.signal(sign, signal.SIG_DFL)
+
+
+def expect(process, code, report):
+    output, _ = process.communicate(timeout=120)
+    assert (process.returncode, output) == (code, report), (process.returncode, output)
+
+
+def all_right(count):
+    return f"{count:,} inputs: {count:,} right, 0 wrong, 0 undecided, 0 unchecked\n"
+
+
+def wait_until(condition):
+    deadline = time.monotonic() + 30
+    while not condition():
+        assert time.monotonic() < deadline, "gave up waiting"
+        time.sleep(0.02)
+
+
+def each_fault_lands_on_its_own_input():
+    calculator = """while read -r tag x; do case $x in
+        2) printf '%s 1' "$tag"; kill -KILL $$;;
+        4) sleep 100;;
+        6) echo "0 $x";;
+        8) echo "$tag nan";;
+        10) cat /dev/zero;;
+        *) echo "$tag $x";;
+    esac; done"""
+    expect(start(calculator, 20, "--timeout", "3s"), 3, """\
+20 inputs: 15 right, 0 wrong, 0 undecided, 5 unchecked
+
+Unchecked
+input  reason
+2      the calculator was killed by signal 9
+4      the calculator didn't reply within 3s
+6      the calculator didn't begin its reply with the question's tag: "0 6"
+8      the calculator sent an unreadable reply: "nan"
+10     the calculator sent a line of over 65,536 bytes
+""")
+
+
+def unruly_helpers_lose_no_reply():
+    for misdeed in ['echo "$tag 0"', "exit 0", "exec <&-", "printf 7"]:
+        calculator = f"""while read -r tag x; do
+            echo "$tag $x"
+            if [ $((x % 7)) = 0 ]; then {misdeed}; fi
+        done"""
+        expect(start(calculator, 300), 0, all_right(300))
+
+
+def no_process_outlives_the_run(sign):
+    pids = Path("pids")
+    pids.write_text("")
+    calculator = f"""trap '' TERM INT HUP
+        setsid sleep 100 &
+        echo $$ $! >> pids
+        {"sleep 100" if sign else ""}
+        while read -r tag x; do echo "$tag $x"; done
+        sleep 100"""
+    process = start(calculator, 2, "--timeout", "100s")
+    wait_until(lambda: len(pids.read_text().split()) == 4)
+    if sign:
+        process.send_signal(sign)
+        report = all_right(0) + "\nStopped early, with 2 more inputs under way.\n"
+        expect(process, -sign, "" if sign == signal.SIGKILL else report)
+    else:
+        expect(process, 0, all_right(2))
+    wait_until(lambda: not any(Path("/proc", pid).exists() for pid in pids.read_text().split()))
+
+
+def the_most_copies_share_a_long_run():
+    expect(start("exec cat", 50_000, "-j", "128", "--timeout", "60s"), 0, all_right(50_000))
+
+
+each_fault_lands_on_its_own_input()
+unruly_helpers_lose_no_reply()
+for ending in [None, signal.SIGINT, signal.SIGTERM, signal.SIGHUP, signal.SIGKILL]:
+    no_process_outlives_the_run(ending)
+the_most_copies_share_a_long_run()
