@@ -2,14 +2,15 @@
 import big { Integer }
 import random { Rng }
 import ./display { Digits, Display }
-import ./number { Number }
+import ./number { Number, max_written_exponent }
 
 pub type Domain { pub readonly low: Number, pub readonly high: Number, keypad: Display }
 
 // Returns none if no number from `from` to `to` fits in that many digits.
 pub fn Domain.between(from: Number, to: Number, digits: Digits) -> Domain? {
   // Without a finest place, there would be no end of ever smaller inputs next to zero.
-  finest_place = min(0, min(from.first_place(), to.first_place())) - 2 * digits
+  smallest = min(0, min(from.first_place(), to.first_place()))
+  finest_place = max(smallest - 2 * digits, -max_written_exponent)
   keypad = Display { digits, finest_place }
   low = Display { ..keypad, rounding: :ceiling }.show(from)
   high = Display { ..keypad, rounding: :floor }.show(to)

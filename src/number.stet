@@ -34,10 +34,13 @@ pub fn Number.parse(text: Str) -> Number? {
   written = try decimal.split(text)
   if written.exponent.abs() > max_written_exponent { return none }
   magnitude = try big.Nat.parse_decimal("{written.whole}{written.fraction}", max_written_digits)
-  Number {
+  number = Number {
     coefficient: Integer.from_sign_and_magnitude(written.is_negative, magnitude),
     exponent: written.exponent - written.fraction.size,
   }
+
+  // 10e99999 would be printed as 1.0e100000.
+  if number.first_place().abs() <= max_written_exponent { number } else { none }
 }
 
 pub fn Number.is_zero(self) -> Bool { @coefficient.is_zero() }

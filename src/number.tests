@@ -13,7 +13,7 @@ test "the usual spellings are read exactly" {
 test "anything else is refused" {
   expect Number.parse(each("", ".", "-", "e5", "1e", "1e1.5", "1.2.3", "-+1", "+-1", ".-1")) is none
   expect Number.parse(each(" 1", "1,5", "1_0", "0x10", "nan", "inf", "1e2E3", "١")) is none
-  expect Number.parse(each("1e100000", "1e-100000", "1e-9223372036854775808")) is none
+  expect Number.parse(each("1e100000", "1e-100000", "10e99999", "1e-9223372036854775808")) is none
   expect Number.parse("1".repeat(30_001)) is none
 }
 

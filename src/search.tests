@@ -34,6 +34,11 @@ test "a range may hold no input at all" {
   expect Domain.between(parsed("2"), parsed("1"), 2) is none
 }
 
+test "even the smallest inputs can be read back" {
+  var search = search_of("0", "1e-99995", 10)
+  for input in search.first_inputs(50) { expect Number.parse("{input}") == input }
+}
+
 test "every magnitude gets a turn" {
   var search = search_of("1e-9", "9e9", 10)
   expect Set.of(search.first_inputs(500).map(input => input.first_place())).size == 19
