@@ -1,5 +1,8 @@
 // What a calculator's display makes of an exact number.
-import ./number { Number, Place, lowest_place, place_ratio }
+part proofs/display
+
+import big { is_rounded_quotient, power }
+import ./number { Number, Place, digit_count, lowest_place, place_ratio, unit }
 
 pub type Digits = Int where 1 <= it <= 10_000
 
@@ -9,12 +12,37 @@ pub data Display {
   finest_place: Place = lowest_place,  // No digit is shown to the right of this, as in FIX mode.
 }
 
+// The value that's displayed for an exact one. Both count units of the lowest place.
+pub spec fn Display.displayed(self, value: Int) -> Int {
+  step = unit(@place_for(value))
+  rounded_steps(value, step, @rounding) * step
+}
+
+pub spec fn Display.place_for(self, value: Int) -> Int {
+  max(lowest_place + digit_count(value) - @digits, @finest_place)
+}
+
+// `value / step`, rounded to a whole number.
+pub spec fn rounded_steps(value: Int, step: Int, rounding: Round) -> Int {
+  opaque
+
+  claim if step > 0 { is_rounded_quotient(result, value, step, rounding) }
+
+  if step <= 0 { return 0 }
+  below = value.floor_div(step)
+  if is_rounded_quotient(below, value, step, rounding) { below } else { below + 1 }
+}
+
 // The place of the last digit that fits on the display.
 pub fn Display.last_place(self, number: Number) -> Place {
+  claim if number.value() != 0 { result == @place_for(number.value()) }
+
   max(number.first_place() - @digits + 1, @finest_place)
 }
 
 pub fn Display.round(self, number: Number) -> Number {
+  claim result.value() == @displayed(number.value())
+
   round_to_place(number, @last_place(number), @rounding)
 }
 
@@ -27,12 +55,24 @@ pub fn Display.show(self, number: Number) -> Number {
 pub fn Display.spell(self, number: Number) -> Text { "{@show(number)}" }
 
 pub fn round_to_place(number: Number, place: Place, rounding: Round) -> Number {
+  claim result.exponent == place
+  claim result.coefficient.value() == rounded_steps(number.value(), unit(place), rounding)
+
   coefficient = if place <= number.exponent {
     number.coefficient.mul(place_ratio(number.exponent, place))
   } else {
-    number.coefficient.div_rounded(place_ratio(place, number.exponent), rounding)
-      else panic("a power of ten isn't zero")
+    ratio = place_ratio(place, number.exponent)
+    quotient = number.coefficient.div_rounded(ratio, rounding) else panic("the ratio isn't zero")
+    proof rounding_ignores_scale(
+      quotient.value(),
+      number.coefficient.value(),
+      ratio.value(),
+      unit(number.exponent),
+      rounding,
+    )
+    quotient
   }
 
+  proof rounding_is_unique(coefficient.value(), number.value(), unit(place), rounding)
   Number { coefficient, exponent: place }
 }

@@ -25,6 +25,14 @@ pub spec fn unit(place: Int) -> Int {
 // The exact value, in units of the lowest place.
 pub spec fn Number.value(self) -> Int { @coefficient.value() * unit(@exponent) }
 
+// How many decimal digits a whole number has, apart from its sign.
+pub spec fn digit_count(whole: Int) -> Int {
+  decreases whole.abs()
+  claim result >= 1
+
+  if whole.abs() < 10 { 1 } else { 1 + digit_count(whole.abs() / 10) }
+}
+
 pub fn Number.new(coefficient: Int, exponent: Place = 0) -> Number {
   Number { coefficient: Integer.from_int(coefficient), exponent }
 }
@@ -47,6 +55,11 @@ pub fn Number.is_zero(self) -> Bool { @coefficient.is_zero() }
 
 // The place of the first digit that isn't 0. Zero itself starts in the ones.
 pub fn Number.first_place(self) -> Int {
+  claim if @value() != 0 { result == lowest_place + digit_count(@value()) - 1 } by {
+    digits_are_printed(@coefficient.magnitude.value())
+    zeros_add_digits(@coefficient.value(), @exponent - lowest_place)
+  }
+
   if @is_zero() { 0 } else { @exponent + @coefficient.magnitude.decimal().size - 1 }
 }
 
@@ -108,4 +121,23 @@ fn with_point(digits: Str, places: Size) -> Text {
   padded = digits.pad_start(places + 1, '0')
   point = padded.size - places
   "{padded[..point]}.{padded[point..]}"
+}
+
+proof fn digits_are_printed(whole: Int) {
+  require whole >= 0
+  claim signed_decimal(whole).size == digit_count(whole)
+
+  if whole >= 10 { digits_are_printed(whole / 10) }
+}
+
+proof fn zeros_add_digits(whole: Int, zeros: Int) {
+  require zeros >= 0
+  claim if whole != 0 {
+    digit_count(whole * power(10, zeros)) == digit_count(whole) + zeros
+  }
+
+  if zeros > 0 {
+    zeros_add_digits(whole, zeros - 1)
+    prove whole * power(10, zeros) == 10 * (whole * power(10, zeros - 1))
+  }
 }

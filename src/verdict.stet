@@ -14,6 +14,28 @@ pub fn Bounds.overlaps(self, other: Bounds) -> Bool {
 pub type Verdict = right(Number) | wrong(Number) | in_doubt
 
 pub fn judge(display: Display, answer: Number, bounds: Bounds) -> Verdict {
+  spec shown = display.displayed(answer.value())
+  spec low = display.displayed(bounds.low.value())
+  spec high = display.displayed(bounds.high.value())
+  claim match result {
+    :right(agreed) => low == high and agreed.value() == low and shown == low
+    :wrong(agreed) => low == high and agreed.value() == low and shown != low
+    :in_doubt => low != high
+  }
+
+  // Wherever between the bounds the true value is, a good answer is never accused, and a bad one
+  // never passes.
+  claim every truth: Number {
+    if bounds.low.value() <= truth.value() <= bounds.high.value() and result is not :in_doubt {
+      (result is :right(_)) == (shown == display.displayed(truth.value()))
+    }
+  } by {
+    if bounds.low.value() <= truth.value() <= bounds.high.value() {
+      display.keeps_order(bounds.low.value(), truth.value())
+      display.keeps_order(truth.value(), bounds.high.value())
+    }
+  }
+
   correct = display.round(bounds.low)
   if display.round(bounds.high).compare(correct) != 0 { return :in_doubt }
   if display.round(answer).compare(correct) == 0 { :right(correct) } else { :wrong(correct) }
