@@ -36,6 +36,14 @@ pub fn Conversation.ask(edit self, job: Job) -> Text {
 // Takes some of the process's output, which may end anywhere. A line counts only once its newline
 // arrives, since a number that was cut short by a crash would look like a wrong answer.
 pub fn Conversation.hear(edit self, take bytes: List<u8>) -> Paired? {
+  // A reply goes to the open question and closes it. Nothing else closes a question.
+  claim match result {
+    some(given) => old @job is some(open) and given.trial == open.trial and @job is none
+    none => @job == old @job
+  }
+
+  claim if old @complaint is not none { result is none }
+
   var paired: Paired? = none
   while @complaint is none and @next_line(edit bytes) is some(line) {
     if @hear_line(line) is some(heard) { paired = heard }
@@ -54,6 +62,12 @@ fn Conversation.next_line(edit self, edit bytes: List<u8>) -> Text? {
 }
 
 fn Conversation.hear_line(edit self, line: Str) -> Paired? {
+  claim if result is not none {
+    old @job is some(open)
+      and line.word_list().size > 0
+      and line.word_list()[0] == signed_decimal(open.request.tag)
+  }
+
   job = @job else {
     @complaint = "spoke out of turn: {quoted(line)}"
     return none

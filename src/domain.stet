@@ -19,6 +19,8 @@ pub fn Domain.between(from: Number, to: Number, digits: Digits) -> Domain? {
 
 // Rounds a number to the nearest input, or returns none if that's out of range.
 pub fn Domain.admit(self, number: Number) -> Number? {
+  claim if result is some(found) { @low.value() <= found.value() <= @high.value() }
+
   input = @keypad.show(number)
   if @low.compare(input) <= 0 and input.compare(@high) <= 0 { input } else { none }
 }

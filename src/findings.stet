@@ -22,6 +22,12 @@ pub fn Findings.total(self) -> Int {
 }
 
 pub fn Findings.record(edit self, input: Number, outcome: Outcome) {
+  claim @total() == (old self).total() + 1
+  claim @wrong.size == old @wrong.size + if outcome is :wrong(_) { 1 } else { 0 }
+  claim if outcome is :undecided(answer, bounds) {
+    @undecided == old @undecided + [Undecided { input, answer, bounds }]
+  }
+
   match outcome {
     :right(_) => @right += 1
     :both_refused => @both_refused += 1
@@ -34,6 +40,11 @@ pub fn Findings.record(edit self, input: Number, outcome: Outcome) {
 
 // The wrong results, worst first.
 pub fn Findings.ranked(self) -> List<Wrong> {
+  claim is_permutation(result, @wrong)
+  tested claim every rank in 1..result.size {
+    result[rank - 1].miss.units.value() >= result[rank].miss.units.value()
+  }
+
   var ranked = @wrong
   ranked.sort_with((a, b) => a.miss.is_worse_than(b.miss))
   ranked

@@ -10,7 +10,7 @@ const guard_digits = 5
 
 pub data Rules { display: Display, max_precision: Digits }
 
-pub data Settled { answer: Number, bounds: Bounds, correct: Number, miss: Miss }
+pub data Settled { answer: Number, correct: Number, miss: Miss }
 
 pub type Outcome =
   | right(Settled)
@@ -38,11 +38,56 @@ pub fn Trial.question(self) -> Question? {
 
 // Takes the reply to `question`.
 pub fn Trial.advance(edit self, reply: Reply, rules: Rules) {
+  claim @input == old @input
+
+  // The calculator's reply is kept as it came, and decides nothing by itself.
+  claim if old @stage is :calculating {
+    not (@stage is :done(:right(_) | :wrong(_) | :undecided(_, _)))
+      and (if reply is :answer(given) { @stage is :bounding(some(kept), _, _) and kept == given })
+  }
+
+  claim if old @stage is :bounding(calculated, asked, _) {
+    is_justified(@stage, calculated, asked, reply, rules)
+  }
+
+  // A case is set aside despite its bounds only if they contradict earlier ones.
+  claim if old @stage is :bounding(some(_), _, before) and reply is :bounds(latest) {
+    (@stage is :done(:unchecked(_))) == not before.all(bounds => bounds.overlaps(latest))
+  }
+
+  claim if @stage is :bounding(_, asked, _) { asked <= rules.max_precision }
+
   @stage = match @stage {
     :calculating => after_calculator(reply, rules)
     :bounding(answer, precision, earlier) =>
       after_reference(reply, answer, precision, earlier, rules)
     :done(_) => panic("a finished trial asks nothing")
+  }
+}
+
+// Whether a trial may go on to `next`, given the reference's reply at `asked` digits.
+spec fn is_justified(
+  next: Stage,
+  calculated: Number?,
+  asked: Int,
+  reply: Reply,
+  rules: Rules,
+) -> Bool {
+  (some(answer), :bounds(bounds)) = (calculated, reply)
+    else return next is :done(:unchecked(_))
+      or next is :done(:both_refused) and calculated is none and reply is :no_value
+
+  shown = rules.display.displayed(answer.value())
+  low = rules.display.displayed(bounds.low.value())
+  high = rules.display.displayed(bounds.high.value())
+  match next {
+    :done(:right(_)) => low == high and shown == low
+    :done(:wrong(found)) =>
+      low == high and shown != low and found.answer == answer and found.correct.value() == low
+    :done(:undecided(_, _)) => low != high and asked >= rules.max_precision
+    :bounding(kept, more, _) => low != high and more > asked and kept == calculated
+    :done(:unchecked(_)) => true
+    :done(:both_refused) | :calculating => false
   }
 }
 
@@ -87,7 +132,7 @@ fn after_reference(
 }
 
 fn settle(display: Display, answer: Number, bounds: Bounds, correct: Number) -> Settled {
-  Settled { answer, bounds, correct, miss: measure(display, answer, correct, bounds) }
+  Settled { answer, correct, miss: measure(display, answer, correct, bounds) }
 }
 
 fn unchecked(take reason: Text) -> Stage { :done(:unchecked(reason)) }

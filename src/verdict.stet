@@ -51,6 +51,9 @@ pub data Miss {
 }
 
 pub fn measure(display: Display, answer: Number, correct: Number, bounds: Bounds) -> Miss {
+  claim result.units.value() >= 0
+  claim (result.units.value() == 0) == (display.displayed(answer.value()) == correct.value())
+
   place = display.last_place(correct)
   units = round_to_place(display.round(answer).sub(correct), place, :up).coefficient.abs()
   gap = distance_outside(answer, bounds)
@@ -63,6 +66,10 @@ fn distance_outside(answer: Number, bounds: Bounds) -> Number {
 }
 
 pub fn Miss.is_worse_than(self, other: Miss) -> Bool {
+  claim result
+    == (@units.value() > other.units.value()
+      or @units.value() == other.units.value() and @drift.value() > other.drift.value())
+
   order = @units.compare(other.units)
   order > 0 or order == 0 and @drift.compare(other.drift) > 0
 }
