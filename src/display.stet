@@ -73,6 +73,5 @@ pub fn round_to_place(number: Number, place: Place, rounding: Round) -> Number {
     quotient
   }
 
-  proof rounding_is_unique(coefficient.value(), number.value(), unit(place), rounding)
   Number { coefficient, exponent: place }
 }

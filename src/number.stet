@@ -136,8 +136,5 @@ proof fn zeros_add_digits(whole: Int, zeros: Int) {
     digit_count(whole * power(10, zeros)) == digit_count(whole) + zeros
   }
 
-  if zeros > 0 {
-    zeros_add_digits(whole, zeros - 1)
-    prove whole * power(10, zeros) == 10 * (whole * power(10, zeros - 1))
-  }
+  if zeros > 0 { zeros_add_digits(whole, zeros - 1) }
 }
