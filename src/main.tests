@@ -80,6 +80,14 @@ test "many copies at once keep every reply with its input" with scenarios {
   })
 }
 
+test "whatever fails, a good calculator is never called wrong" with scenarios {
+  with_tool(() => {
+    result = simulate(() => run_command("-c good -r ref -j 2 --from 2 --to 9 -n 5"))
+    expect result.stdout == "" or result.stdout.contains(" right, 0 wrong, 0 undecided, ")
+    if result.exit_code == 0 { expect result.stdout.starts_with("5 inputs: 5 right,") }
+  })
+}
+
 test "generated inputs follow the listed ones" with scenarios {
   with_tool(() => {
     expect run_command("-c good -r ref in --from -5 --to 5 -n 40").stdout

@@ -7,6 +7,8 @@ import ./number { Number }
 pub data Bounds { low: Number, high: Number }
 
 pub fn Bounds.overlaps(self, other: Bounds) -> Bool {
+  claim result == not (@high.value() < other.low.value() or other.high.value() < @low.value())
+
   @low.compare(other.high) <= 0 and other.low.compare(@high) <= 0
 }
 
