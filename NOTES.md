@@ -1,5 +1,14 @@
 # Notes
 
+## Open questions
+- **Should a display have a range of exponents?** The spec gives none. So a result that underflows
+  to 0 is called wrong, unless `--places` hides it, and an overflow `error` is listed as unchecked.
+- **Whose last place is the unit,** when the shown and correct answers differ in magnitude? It's
+  the correct answer's, and the count is rounded up, so 9.97 for 10.0 is 1 unit. A correct zero has
+  the last place of 0.000000000, at ten digits.
+- **What if the answer is plainly wrong, but the bounds still round differently?** The spec's rule
+  is followed to the letter, so it's undecided. The report shows it beside both rounded bounds.
+
 ## Rules that must always hold
 1. A result is called wrong only when both reference bounds round to the same answer, and the
    calculator shows a different one. It's called right only when they both round to what it shows.
@@ -11,3 +20,22 @@
 5. Every input that was tried is counted once in the report, and the worst errors come first.
 6. Generated inputs stay inside the range, fit the calculator's digits and never repeat.
 7. No helper process outlives the run.
+
+## Other rules
+- The reference is first asked for five digits more than the display's, and then for twice as many
+  each time. The last question is at exactly `--max-digits`.
+- A helper's command is split into words by a shell's quoting rules, but no shell runs it.
+- Helpers start when they're first needed, and that time counts toward the first `--timeout`.
+- Each process has one question at a time. If it fails after answering others, the question goes to
+  a fresh copy. Every failure gets a line on standard error, but one that a fresh copy doesn't
+  repeat changes neither the report nor the exit code.
+- A reply counts only once its newline arrives, and its line may have up to 65,536 bytes.
+- At the end, helpers get a second to exit after their input closes, and another after SIGTERM.
+- SIGINT, SIGTERM and SIGHUP print the report so far, and the program then ends by that signal.
+- In a file of inputs, blank lines are skipped and `#` begins a comment. Its numbers are checked
+  first, unrounded, even if they repeat, and don't count toward `--count`.
+- A search begins with the range's ends, 0, 1 and -1. After that, about half of its picks are near
+  the worst errors. It ends early if it has tried every input in the range.
+- No generated digit is more than twice `--digits` places below the first digit of the end that's
+  nearer to zero, or below the ones if that's lower. An end that is zero counts as 1.
+- With helpers that always answer alike, the same options give the same report, whatever `--copies` is.
