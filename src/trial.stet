@@ -57,6 +57,14 @@ pub fn Trial.advance(edit self, reply: Reply, rules: Rules) {
 
   claim if @stage is :bounding(_, asked, _) { asked <= rules.max_precision }
 
+  // A trial remembers only what the helpers really said.
+  claim if @stage is :bounding(kept, _, remembered) {
+    match old @stage {
+      :bounding(_, _, before) => reply is :bounds(latest) and remembered == before + [latest]
+      else => remembered.is_empty() and (kept is none) == (reply is :no_value)
+    }
+  }
+
   @stage = match @stage {
     :calculating => after_calculator(reply, rules)
     :bounding(answer, precision, earlier) =>
