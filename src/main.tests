@@ -118,6 +118,34 @@ test "Ctrl-C reports what has been found, even behind a stuck input" with scenar
   })
 }
 
+test "a helper that can't be started again doesn't lose what was found" with scenarios {
+  stdout = """
+    1 input: 0 right, 1 wrong, 0 undecided, 0 unchecked
+
+    Wrong, by units in the last place (the worst 1 of 1)
+    units  input  shown  correct
+        2  3      0.35   0.33
+
+    Stopped early, with 1 more input under way.
+
+    """
+  stderr = """
+    lastdigit: at 7, the calculator exited with code 9 (asking a fresh copy)
+    lastdigit: can't start the calculator: once isn't a program that can be run
+
+    """
+  with_tool(() => {
+    Exec.register_once("once", Script {
+      code: 9,
+      steps: [:read_until("\n"), :stdout("1 0.35\n"), :sleep(3s)],
+    })
+
+    Exec.register_once("once", Script { runnable: false })
+    expect run_command("-c once -r ref in -j 1 --digits 2")
+      == CommandResult { exit_code: 2, stdout, stderr }
+  })
+}
+
 test "a run that can't begin exits with 2" with scenarios {
   with_tool(() => {
     Exec.register("absent", Script { runnable: false })

@@ -58,3 +58,30 @@ test "the exit code is 0 only if something was right and nothing is open" {
   findings.check("9", "2", "3", "3")
   expect findings.exit_code() == 1
 }
+
+// The first word of each row in the section that has this title.
+fn first_column(report: Str, title: Str) -> List<Text> {
+  section = report.split_text("\n\n").first_where(text => text.starts_with(title)) else return []
+  section.lines()[2..].map(line => "{line.trim_start().cut(' ').0}")
+}
+
+test "--top limits only the errors, however many cases there are" {
+  count = 1100
+  inputs = List.filled_by(count, index => "{index}")
+  var findings = Findings()
+  for input in inputs {
+    findings.check(input, "2", "1", "1")
+    findings.check(input, "1", "1", "2")
+    findings.record(parsed(input), :unchecked("the calculator quit"))
+  }
+
+  for top in [0, count + 1] {
+    report = render(findings, rules, top)
+    expect report.starts_with(
+      "3,300 inputs: 0 right, 1,100 wrong, 1,100 undecided, 1,100 unchecked\n"
+    )
+    expect first_column(report, "Wrong").size == min(top, count)
+    expect first_column(report, "Undecided") == inputs
+    expect first_column(report, "Unchecked") == inputs
+  }
+}

@@ -6,15 +6,16 @@ import subprocess
 import time
 from pathlib import Path
 
-Path("reference.sh").write_text('while read -r tag x digits; do echo "$tag $x $x"; done')
+EXACT = 'while read -r tag x digits; do echo "$tag $x $x"; done'
 
 
-def start(calculator, count, *options):
+def start(calculator, count, *options, reference=EXACT, stdout=subprocess.PIPE):
+    Path("reference.sh").write_text(reference)
     Path("calculator.sh").write_text(calculator)
     Path("inputs").write_text("\n".join(map(str, range(1, count + 1))))
     command = [os.environ["PROGRAM"], "-c", "sh calculator.sh", "-r", "sh reference.sh", "inputs"]
     return subprocess.Popen(
-        [*command, *options], stdout=subprocess.PIPE, stderr=subprocess.DEVNULL, text=True,
+        [*command, *options], stdout=stdout, stderr=subprocess.DEVNULL, text=True,
         preexec_fn=restore_signals)
 
 
@@ -95,8 +96,29 @@ def the_most_copies_share_a_long_run():
     expect(start("exec cat", 50_000, "-j", "128", "--timeout", "60s"), 0, all_right(50_000))
 
 
+def a_long_report_lists_every_open_case():
+    reference = """while read -r tag x digits; do
+        if [ $((x % 2)) = 0 ]; then echo "$tag error"; else echo "$tag 0 $x"; fi
+    done"""
+    process = start("exec cat", 140_000, "--max-digits", "10", reference=reference)
+    output, _ = process.communicate(timeout=120)
+    _, undecided, unchecked = (
+        [int(row.split()[0]) for row in section.splitlines()[2:]]
+        for section in output.split("\n\n"))
+    assert process.returncode == 3
+    assert undecided == list(range(1, 140_001, 2))
+    assert unchecked == list(range(2, 140_001, 2))
+
+
+def a_lost_report_is_a_failure():
+    with open("/dev/full", "w") as full:
+        expect(start("exec cat", 2, stdout=full), 2, None)
+
+
 each_fault_lands_on_its_own_input()
 unruly_helpers_lose_no_reply()
 for ending in [None, signal.SIGINT, signal.SIGTERM, signal.SIGHUP, signal.SIGKILL]:
     no_process_outlives_the_run(ending)
 the_most_copies_share_a_long_run()
+a_long_report_lists_every_open_case()
+a_lost_report_is_a_failure()
