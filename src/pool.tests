@@ -10,9 +10,13 @@ fn next_calculator(steps: [ScriptStep], code: Int = 0) {
   Exec.register_once("calc", script)
 }
 
+fn new_pool(copies: Int = 1) -> Pool {
+  Pool(Helpers { calculator: ["calc"], reference: ["ref"], copies, timeout: 5s })
+}
+
 // Asks about the inputs 100, 101 and so on, and returns the replies as they came.
 fn replies_to(count: Size, copies: Int = 1) -> List<Paired> {
-  var pool = Pool(Helpers { calculator: ["calc"], reference: ["ref"], copies, timeout: 5s })
+  var pool = new_pool(copies)
   for trial in 0..count { pool.ask(trial, :calculate(Number(100 + trial))) }
   var replies = List<Paired>()
   while replies.size < count { replies.append(pool.wait()) }
@@ -54,4 +58,70 @@ test "an input isn't blamed for what a used process does" {
 test "a program that can't be run is a failure of the whole run" {
   Exec.register("calc", Script { runnable: false })
   expect replies_to(1) fails CannotStart { role: :calculator, .. }
+}
+
+fn Pool.next_replies(edit self) -> List<Paired> {
+  loop {
+    replies = @wait()
+    if not replies.is_empty() { return replies }
+  }
+}
+
+test "a helper may be idle for longer than the time limit" {
+  (program, question) =
+    each(("calc", Question.calculate(Number(1))), ("ref", Question.bound(Number(1), 15)))
+  var script = Script {}
+  for tag in [1, 2] {
+    script.steps.extend([:read_until("\n"), :stdout("{tag} error\n")])
+  }
+
+  script.steps.push(:read_to_end)
+  Exec.register(program, script)
+
+  var pool = new_pool()
+  for trial in 0..2 {
+    pool.ask(trial, question)
+    expect pool.next_replies() == [Paired { trial, reply: :no_value }]
+    _ = tasks.within(24h, () => pool.wait())
+    expect Exec.signals.is_empty() and Exec.calls.size == 1
+  }
+}
+
+test "each question gets the whole time limit, and no more" {
+  next_calculator([
+    :sleep(4.9s),
+    :stdout("1 70\n"),
+    :read_until("\n"),
+    :sleep(4.9s),
+    :stdout("2 71\n"),
+    :read_until("\n"),
+    :sleep(3s),
+    :stdout("3 7"),
+    :sleep(2.1s),
+    :stdout("9\n"),
+  ])
+  next_calculator([:stdout("4 72\n"), :read_to_end])
+  expect replies_to(3) == [answered(0, 70), answered(1, 71), answered(2, 72)]
+}
+
+test "nothing is believed from a helper that's being stopped" {
+  steps: List<ScriptStep> = [
+    :read_until("\n"),
+    :stdout("1 nan\n"),
+    :sleep(0.5s),
+    :stdout("1 70\n"),
+    :sleep(1h),
+  ]
+  Exec.register("calc", Script { steps, ignores_signals: true })
+  expect replies_to(1) == [Paired { trial: 0, reply: :failed("sent an unreadable reply: \"nan\"") }]
+}
+
+test "at the end, a helper gets a second to exit, and another after SIGTERM" {
+  (lingers, ends_after, is_signaled) = each((0.9s, 0.9s, false), (1.9s, 1.9s, true), (1h, 2s, true))
+  steps: List<ScriptStep> = [:read_until("\n"), :stdout("1 70\n"), :read_to_end, :sleep(lingers)]
+  Exec.register("calc", Script { steps, ignores_signals: true })
+  began = Clock.now()
+  _ = replies_to(1)
+  expect ends_after <= Clock.now() - began < ends_after + 50ms
+  expect Exec.signals.has(:term) == is_signaled
 }
