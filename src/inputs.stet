@@ -34,6 +34,14 @@ pub fn Inputs.new(take listed: List<Number>, take search: Search?, count: Size) 
 
 // Returns none once there are no more.
 pub fn Inputs.next(edit self) -> Number? {
+  // The listed inputs come first, in order and with every digit.
+  claim @listed == old @listed
+  claim if (old @listed).get(old @listed_taken) is some(listed) {
+    result == listed
+      and @listed_taken == old @listed_taken + 1
+      and @left_to_generate == old @left_to_generate
+  }
+
   if @listed.get(@listed_taken) is some(input) {
     @listed_taken += 1
     return input

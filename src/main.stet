@@ -1,6 +1,7 @@
 // The lastdigit command: its options, its report and its exit code.
 import cli
 import io
+import random
 import shlex
 import sockets
 import tasks
@@ -87,6 +88,8 @@ fn number_of(text: NumberText) -> Number {
 }
 
 fn Options.search(self) -> Search? {
+  claim before random.new(seed) { seed == @seed }
+
   (from, to) = (try @from, try @to)
   domain = Domain.between(number_of(from), number_of(to), @digits)
     else fail Refusal { message: "there's no {@digits}-digit number from {from} up to {to}" }

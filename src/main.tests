@@ -95,6 +95,40 @@ test "generated inputs follow the listed ones" with scenarios {
   })
 }
 
+test "a listed input reaches both helpers and the report with every digit" with scenarios {
+  input = "7.{"1234567890".repeat(12)}"
+  with_tool(() => {
+    Exec.register("calc", Script { steps: [:read_until("\n"), :stdout("1 5\n"), :read_to_end] })
+    Exec.register("exact", Script { steps: [:read_until("\n"), :stdout("2 6 6\n"), :read_to_end] })
+    expect run_command("-c calc -r exact --digits 1 -", input: input).stdout
+      .ends_with("\n    1  {input}  5      6\n")
+    expect Exec.stdin_of(0) == "1 {input}\n"
+    expect Exec.stdin_of(1) == "2 {input} 6\n"
+  })
+}
+
+test "each seed has its own inputs, and gives them every time" with scenarios {
+  with_tool(() => {
+    command = "-c weak -r ref -j 1 --from 7 --to 7.9 -n 4"
+    seeds = [1, 2, 3, 0, -1, 257, 1 + (1 << 32), Int.max_value(), Int.min_value()]
+    reports = seeds.map(seed => run_command("{command} --seed {seed}").stdout)
+    expect reports.all(report => report.starts_with("4 inputs: 0 right, 4 wrong,"))
+    expect Set.of(reports).size == seeds.size
+    expect run_command(command).stdout == reports[0]
+    expect run_command("{command} --seed 2").stdout == reports[1]
+  })
+}
+
+test "the defaults are 1,000 inputs, 10 digits, 20 errors and 4 copies" with scenarios {
+  with_tool(() => {
+    lines = run_command("-c weak -r ref --from 7 --to 7.9").stdout.lines().map(line => "{line}")
+    expect lines[2] == "Wrong, by units in the last place (the worst 20 of 1,000)"
+    expect lines[4].starts_with("2000000  7.")
+    expect Exec.calls.count(words => words[0] == "weak") == 4
+    expect Exec.calls.count(words => words[0] == "ref") == 4
+  })
+}
+
 // The weak spot has 1,000 of the 54,001 inputs, so 600 blind picks would hit it about 6 times.
 test "the hunt closes in on a weak spot, in the same way however many copies run" with scenarios {
   with_tool(() => {
