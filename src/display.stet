@@ -18,7 +18,9 @@ pub spec fn Display.displayed(self, value: Int) -> Int {
   rounded_steps(value, step, @rounding) * step
 }
 
+// The place of a value's last displayed digit. The first digit of a zero is in the ones.
 pub spec fn Display.place_for(self, value: Int) -> Int {
+  if value == 0 { return max(1 - @digits, @finest_place) }
   max(lowest_place + digit_count(value) - @digits, @finest_place)
 }
 
@@ -35,7 +37,7 @@ pub spec fn rounded_steps(value: Int, step: Int, rounding: Round) -> Int {
 
 // The place of the last digit that fits on the display.
 pub fn Display.last_place(self, number: Number) -> Place {
-  claim if number.value() != 0 { result == @place_for(number.value()) }
+  claim result == @place_for(number.value())
 
   max(number.first_place() - @digits + 1, @finest_place)
 }

@@ -55,6 +55,7 @@ pub fn Number.is_zero(self) -> Bool { @coefficient.is_zero() }
 
 // The place of the first digit that isn't 0. Zero itself starts in the ones.
 pub fn Number.first_place(self) -> Int {
+  claim if @value() == 0 { result == 0 }
   claim if @value() != 0 { result == lowest_place + digit_count(@value()) - 1 } by {
     digits_are_printed(@coefficient.magnitude.value())
     zeros_add_digits(@coefficient.value(), @exponent - lowest_place)
@@ -79,6 +80,16 @@ fn Number.in_units(self, place: Place) -> Integer {
 
   if place == @exponent or @is_zero() { return @coefficient }
   @coefficient.mul(place_ratio(@exponent, place))
+}
+
+// The number divided by a 1 in this place.
+pub fn Number.per_unit_of(take self, place: Place) -> Number {
+  claim result.value() * unit(place) == (old self).value() * unit(0)
+
+  exponent: Place = @exponent - place
+  proof big.exponents_add(10, exponent - lowest_place, place - lowest_place)
+  proof big.exponents_add(10, @exponent - lowest_place, -lowest_place)
+  Number { coefficient: @coefficient, exponent }
 }
 
 pub fn Number.add(self, other: Number) -> Number {

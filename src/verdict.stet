@@ -1,7 +1,7 @@
 // Whether a calculator's answer is wrong, and by how much.
 import big { Integer }
 import ./display { Display, round_to_place }
-import ./number { Number }
+import ./number { Number, unit }
 
 // The reference's promise that the true value is from `low` to `high`.
 pub data Bounds { low: Number, high: Number }
@@ -52,14 +52,34 @@ pub data Miss {
   drift: Number,
 }
 
+// Whether this is the size of an answer's error. The numbers count units of the lowest place.
+pub spec fn Miss.measures(
+  self,
+  display: Display,
+  answer: Int,
+  correct: Int,
+  bounds: Bounds,
+) -> Bool {
+  step = unit(display.place_for(correct))
+  error = (display.displayed(answer) - correct).abs()
+  outside = if answer < bounds.low.value() {
+    bounds.low.value() - answer
+  } else {
+    max(answer - bounds.high.value(), 0)
+  }
+
+  (@units.value() - 1) * step < error <= @units.value() * step
+    and @drift.value() * step == outside * unit(0)
+}
+
 pub fn measure(display: Display, answer: Number, correct: Number, bounds: Bounds) -> Miss {
+  claim result.measures(display, answer.value(), correct.value(), bounds)
   claim result.units.value() >= 0
   claim (result.units.value() == 0) == (display.displayed(answer.value()) == correct.value())
 
   place = display.last_place(correct)
   units = round_to_place(display.round(answer).sub(correct), place, :up).coefficient.abs()
-  gap = distance_outside(answer, bounds)
-  Miss { units, drift: Number { coefficient: gap.coefficient, exponent: gap.exponent - place } }
+  Miss { units, drift: distance_outside(answer, bounds).per_unit_of(place) }
 }
 
 fn distance_outside(answer: Number, bounds: Bounds) -> Number {
