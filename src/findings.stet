@@ -23,10 +23,29 @@ pub fn Findings.total(self) -> Int {
 
 pub fn Findings.record(edit self, input: Number, outcome: Outcome) {
   claim @total() == (old self).total() + 1
-  claim @wrong.size == old @wrong.size + if outcome is :wrong(_) { 1 } else { 0 }
-  claim if outcome is :undecided(answer, bounds) {
-    @undecided == old @undecided + [Undecided { input, answer, bounds }]
-  }
+
+  // The outcome is kept with its own input and numbers, and nothing else changes.
+  claim @right == old @right + if outcome is :right(_) { 1 } else { 0 }
+  claim @wrong
+    == if outcome is :wrong(found) {
+      old @wrong + [Wrong { input, answer: found.answer, correct: found.correct, miss: found.miss }]
+    } else {
+      old @wrong
+    }
+
+  claim @undecided
+    == if outcome is :undecided(answer, bounds) {
+      old @undecided + [Undecided { input, answer, bounds }]
+    } else {
+      old @undecided
+    }
+
+  claim @unchecked
+    == if outcome is :unchecked(reason) {
+      old @unchecked + [Unchecked { input, reason }]
+    } else {
+      old @unchecked
+    }
 
   match outcome {
     :right(_) => @right += 1
@@ -52,6 +71,9 @@ pub fn Findings.ranked(self) -> List<Wrong> {
 
 // A run in which nothing could be compared doesn't pass.
 pub fn Findings.exit_code(self) -> u8 {
+  claim (result == 0) == (@right > 0 and @right + @both_refused == @total())
+  claim (result == 1) == (@wrong.size > 0)
+
   if not @wrong.is_empty() { return 1 }
   if @right > 0 and @undecided.is_empty() and @unchecked.is_empty() { 0 } else { 3 }
 }

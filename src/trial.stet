@@ -29,6 +29,13 @@ pub data Trial { input: Number, stage: Stage = :calculating }
 
 // Returns none once the trial is done.
 pub fn Trial.question(self) -> Question? {
+  claim match result {
+    some(:calculate(input)) => input == @input and @stage is :calculating
+    some(:bound(input, asked)) =>
+      input == @input and @stage is :bounding(_, precision, _) and asked == precision
+    none => @stage is :done(_)
+  }
+
   match @stage {
     :calculating => :calculate(@input)
     :bounding(_, precision, _) => :bound(@input, precision)
@@ -52,7 +59,7 @@ pub fn Trial.advance(edit self, reply: Reply, rules: Rules) {
 
   // A case is set aside despite its bounds only if they contradict earlier ones.
   claim if old @stage is :bounding(some(_), _, before) and reply is :bounds(latest) {
-    (@stage is :done(:unchecked(_))) == not before.all(bounds => bounds.overlaps(latest))
+    (@stage is :done(:unchecked(_))) == before.any(bounds => bounds.misses(latest))
   }
 
   claim if @stage is :bounding(_, asked, _) { asked <= rules.max_precision }
@@ -89,10 +96,13 @@ spec fn is_justified(
   low = rules.display.displayed(bounds.low.value())
   high = rules.display.displayed(bounds.high.value())
   match next {
-    :done(:right(_)) => low == high and shown == low
-    :done(:wrong(found)) =>
-      low == high and shown != low and found.answer == answer and found.correct.value() == low
-    :done(:undecided(_, _)) => low != high and asked >= rules.max_precision
+    :done(:right(found) | :wrong(found)) => low == high
+      and (next is :done(:right(_))) == (shown == low)
+      and found.answer == answer
+      and found.correct.value() == low
+      and found.miss.measures(rules.display, answer.value(), low, bounds)
+    :done(:undecided(kept, last)) =>
+      low != high and asked >= rules.max_precision and kept == answer and last == bounds
     :bounding(kept, more, _) => low != high and more > asked and kept == calculated
     :done(:unchecked(_)) => true
     :done(:both_refused) | :calculating => false

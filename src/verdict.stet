@@ -6,8 +6,12 @@ import ./number { Number, unit }
 // The reference's promise that the true value is from `low` to `high`.
 pub data Bounds { low: Number, high: Number }
 
+pub spec fn Bounds.misses(self, other: Bounds) -> Bool {
+  @high.value() < other.low.value() or other.high.value() < @low.value()
+}
+
 pub fn Bounds.overlaps(self, other: Bounds) -> Bool {
-  claim result == not (@high.value() < other.low.value() or other.high.value() < @low.value())
+  claim result == not @misses(other)
 
   @low.compare(other.high) <= 0 and other.low.compare(@high) <= 0
 }
