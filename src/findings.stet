@@ -60,6 +60,15 @@ pub fn Findings.record(edit self, input: Number, outcome: Outcome) {
 // The wrong results, worst first.
 pub fn Findings.ranked(self) -> List<Wrong> {
   claim is_permutation(result, @wrong)
+
+  // The proof has to suppose that any two errors can be compared, since the types allow numbers
+  // that no memory could hold. The tested claim supposes nothing.
+  claim if every a in @wrong {
+    every b in @wrong { a.miss.is_worse_than(b.miss) returns _ }
+  } {
+    result.sorted((a, b) => a.miss.exceeds(b.miss))
+  }
+
   tested claim every rank in 1..result.size {
     result[rank - 1].miss.units.value() >= result[rank].miss.units.value()
   }

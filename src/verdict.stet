@@ -91,10 +91,13 @@ fn distance_outside(answer: Number, bounds: Bounds) -> Number {
   if answer.compare(bounds.high) > 0 { answer.sub(bounds.high) } else { Number(0) }
 }
 
+pub spec fn Miss.exceeds(self, other: Miss) -> Bool {
+  @units.value() > other.units.value()
+    or @units.value() == other.units.value() and @drift.value() > other.drift.value()
+}
+
 pub fn Miss.is_worse_than(self, other: Miss) -> Bool {
-  claim result
-    == (@units.value() > other.units.value()
-      or @units.value() == other.units.value() and @drift.value() > other.drift.value())
+  claim result == @exceeds(other)
 
   order = @units.compare(other.units)
   order > 0 or order == 0 and @drift.compare(other.drift) > 0
