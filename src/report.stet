@@ -32,6 +32,10 @@ fn summary(findings: Findings) -> Text {
 }
 
 fn wrong_section(findings: Findings, display: Display, top: Size) -> Text {
+  claim any section(_, _, rows, _) returned text {
+    text == result and rows.size == min(top, findings.wrong.size)
+  }
+
   rows = findings.ranked().first_items(top).map(wrong => row([
     units_text(wrong.miss.units),
     "{wrong.input}",
@@ -51,6 +55,13 @@ fn units_text(units: Integer) -> Text {
 }
 
 fn undecided_section(findings: Findings, rules: Rules) -> Text {
+  // Every case has a row, which begins with its input.
+  claim any section(_, _, rows, _) returned text {
+    text == result
+      and rows.size == findings.undecided.size
+      and every at, cells in rows { cells.first() == "{findings.undecided[at].input}" }
+  }
+
   rows = findings.undecided.map(undecided => row([
     "{undecided.input}",
     rules.display.spell(undecided.answer),
@@ -63,6 +74,12 @@ fn undecided_section(findings: Findings, rules: Rules) -> Text {
 }
 
 fn unchecked_section(findings: Findings) -> Text {
+  claim any section(_, _, rows, _) returned text {
+    text == result
+      and rows.size == findings.unchecked.size
+      and every at, cells in rows { cells.first() == "{findings.unchecked[at].input}" }
+  }
+
   rows = findings.unchecked.map(unchecked => row(["{unchecked.input}", unchecked.reason]))
   section("Unchecked", ["input", "reason"], rows, [])
 }
