@@ -29,7 +29,7 @@
 - Each process has one question at a time. If it fails after answering others, the question goes to
   a fresh copy. Every failure gets a line on standard error, but one that a fresh copy doesn't
   repeat changes neither the report nor the exit code.
-- A reply counts only once its newline arrives, and its line may have up to 65,536 bytes.
+- A reply counts only once its newline arrives, and may have up to 65,536 bytes, including that.
 - At the end, helpers get a second to exit after their input closes, and another after SIGTERM.
 - SIGINT, SIGTERM and SIGHUP print the report so far, and the program then ends by that signal.
 - In a file of inputs, blank lines are skipped and `#` begins a comment. Its numbers are checked

@@ -42,6 +42,13 @@ pub fn Conversation.hear(edit self, take bytes: List<u8>) -> Paired? {
     none => @job == old @job
   }
 
+  // The reply is what one of the process's lines said, after that question's tag.
+  claim if result is some(given) and old @job is some(open) {
+    any Conversation.next_line(_, _) returned some(line) {
+      open.request.is_answered_by(line, given.reply)
+    }
+  }
+
   claim if old @complaint is not none { result is none }
 
   var paired: Paired? = none
@@ -62,10 +69,8 @@ fn Conversation.next_line(edit self, edit bytes: List<u8>) -> Text? {
 }
 
 fn Conversation.hear_line(edit self, line: Str) -> Paired? {
-  claim if result is not none {
-    old @job is some(open)
-      and line.word_list().size > 0
-      and line.word_list()[0] == signed_decimal(open.request.tag)
+  claim if result is some(given) {
+    old @job is some(open) and open.request.is_answered_by(line, given.reply)
   }
 
   job = @job else {

@@ -44,6 +44,12 @@ test "an endless line is given up on" {
   expect conversation.complaint == "sent a line of over 65,536 bytes"
 }
 
+test "a line may have 65,536 bytes with its newline, and no more" {
+  size = each(65_536, 65_537)
+  var conversation = asked()
+  expect (conversation.hear("{"41 7".pad_end(size - 1)}\n".bytes) is none) == (size > 65_536)
+}
+
 test "any bytes at all give at most one reply, to the open question" (chunks: List<List<u8>>) {
   var conversation = asked(), replies = 0
   for chunk in chunks {

@@ -39,6 +39,15 @@ pub fn Number.new(coefficient: Int, exponent: Place = 0) -> Number {
 
 // Reads text such as 12, -0.5, .5, 5. or +1.25E-07.
 pub fn Number.parse(text: Str) -> Number? {
+  // Every digit that's written is kept, in its own place.
+  claim if result is some(read) {
+    decimal.split(text) is some(parts)
+      and read.exponent == parts.exponent - parts.fraction.size
+      and read.coefficient.value()
+        == (if parts.is_negative { -1 } else { 1 })
+          * value_of_digits(parts.whole + parts.fraction, 10)
+  }
+
   written = try decimal.split(text)
   if written.exponent.abs() > max_written_exponent { return none }
   magnitude = try big.Nat.parse_decimal("{written.whole}{written.fraction}", max_written_digits)

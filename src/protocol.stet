@@ -26,6 +26,15 @@ pub fn Question.input(self) -> Number {
   }
 }
 
+// Whether this is the kind of reply that the question asks for.
+pub spec fn Question.allows(self, reply: Reply) -> Bool {
+  match reply {
+    :answer(_) => self is :calculate(_)
+    :bounds(bounds) => self is :bound(_, _) and bounds.low.value() <= bounds.high.value()
+    :no_value | :failed(_) => true
+  }
+}
+
 // A question, and the tag that its reply has to begin with.
 pub data Request { tag: Int, question: Question }
 
@@ -42,12 +51,29 @@ pub table BadReply | complaint: Str {
   reversed_bounds  | "sent a lower bound above its upper bound"
 }
 
-pub fn Request.read_reply(self, line: Str) -> Reply {
-  claim if succeeds {
-    line.word_list().size > 0 and line.word_list()[0] == signed_decimal(@tag)
+// Whether the line is this request's tag and then this reply, with nothing else.
+pub spec fn Request.is_answered_by(self, line: Str, reply: Reply) -> Bool {
+  words = line.word_list()
+  words.size > 0 and words[0] == signed_decimal(@tag) and @question.allows(reply) and match reply {
+    :answer(answer) => words.size == 2 and spells(words[1], answer)
+    :bounds(bounds) =>
+      words.size == 3 and spells(words[1], bounds.low) and spells(words[2], bounds.high)
+    :no_value => words.size == 2 and words[1] == "error"
+    :failed(_) => false
   }
+}
 
-  claim if succeeds and result is :bounds(bounds) { bounds.low.value() <= bounds.high.value() }
+spec fn spells(word: [u8], number: Number) -> Bool {
+  word.utf8() is some(text) and Number.parse(text) == number
+}
+
+pub fn Request.read_reply(self, line: Str) -> Reply {
+  claim if succeeds { @is_answered_by(line, result) }
+
+  // No good reply is refused.
+  claim every reply: Reply {
+    if @is_answered_by(line, reply) { succeeds }
+  }
 
   words = line.words().list()
   if words.is_empty() or words[0] != "{@tag}" { fail BadReply.wrong_tag }
