@@ -1,15 +1,23 @@
 // What has passed between this program and one helper process. This is where replies are paired
 // with their inputs. A process has one question at a time, so a crash has just one suspect.
 import streams
-import ./protocol { Reply, Request }
+import ./protocol { Question, Reply, Request }
 
 // Room for a tag and two of the longest numbers.
 const max_line_bytes = 65_536
 const quoted_bytes = 60
 
 // `trial` is the position of an input in the run.
+pub data Query { trial: Size, question: Question }
+
+// A query that has been given a tag.
 pub data Job { trial: Size, request: Request }
-pub data Paired { trial: Size, reply: Reply }
+
+pub fn Job.query(self) -> Query { Query { trial: @trial, question: @request.question } }
+
+// Only a conversation can make one, so no other code can move a reply to another input.
+pub type Paired { pub readonly job: Job, pub readonly reply: Reply }
+  claim @job.request.question.allows(@reply)
 
 pub type Conversation {
   pub readonly job: Job? = none,
@@ -28,6 +36,7 @@ pub fn Conversation.is_ready(self) -> Bool { @job is none and @complaint is none
 // Returns the line to send.
 pub fn Conversation.ask(edit self, job: Job) -> Text {
   require @is_ready()
+  claim @job == job and result == job.request.line()
 
   @job = job
   job.request.line()
@@ -38,7 +47,7 @@ pub fn Conversation.ask(edit self, job: Job) -> Text {
 pub fn Conversation.hear(edit self, take bytes: List<u8>) -> Paired? {
   // A reply goes to the open question and closes it. Nothing else closes a question.
   claim match result {
-    some(given) => old @job is some(open) and given.trial == open.trial and @job is none
+    some(given) => old @job is some(open) and given.job == open and @job is none
     none => @job == old @job
   }
 
@@ -84,10 +93,15 @@ fn Conversation.hear_line(edit self, line: Str) -> Paired? {
     return none
   }
 
-  paired = Paired { trial: job.trial, reply }
+  paired = Paired { job, reply }
   @job = none
   @has_replied = true
   paired
+}
+
+// Stands in for the reply that a process never gave.
+pub fn Job.failed(take self, take complaint: Text) -> Paired {
+  Paired { job: self, reply: :failed(complaint) }
 }
 
 fn quoted(line: Str) -> Text {

@@ -10,7 +10,9 @@ fn asked() -> Conversation {
   conversation
 }
 
-fn answered(trial: Size, answer: Str) -> Paired { Paired { trial, reply: :answer(parsed(answer)) } }
+fn answered(trial: Size, answer: Str) -> Paired {
+  Paired { job: job(trial, 41), reply: :answer(parsed(answer)) }
+}
 
 test "a reply counts only when its line is whole, wherever it's cut" {
   line = "41 1.414\r\n"
@@ -54,7 +56,7 @@ test "any bytes at all give at most one reply, to the open question" (chunks: Li
   var conversation = asked(), replies = 0
   for chunk in chunks {
     if conversation.hear(concat(["41 1", chunk, "\n"])) is some(paired) {
-      expect paired.trial == 3
+      expect paired.job == job(3, 41)
       replies += 1
     }
   }

@@ -1,6 +1,6 @@
 // A whole run: the trials that are under way, and the loop that drives them.
 import tasks
-import ./conversation { Paired }
+import ./conversation { Paired, Query }
 import ./findings { Findings }
 import ./inputs { Inputs }
 import ./pool { Pool }
@@ -52,13 +52,15 @@ fn Hunt.fill_window(edit self, edit pool: Pool) {
 }
 
 fn Hunt.deliver(edit self, paired: Paired, edit pool: Pool) {
-  index = paired.trial - @window_start
+  index = paired.job.trial - @window_start
   @window[index].advance(paired.reply, @rules)
   @ask(index, edit pool)
 }
 
 fn Hunt.ask(self, index: Int, edit pool: Pool) {
-  if @window[index].question() is some(question) { pool.ask(@window_start + index, question) }
+  if @window[index].question() is some(question) {
+    pool.ask(Query { trial: @window_start + index, question })
+  }
 }
 
 // Returns false unless the oldest trial is done.

@@ -3,8 +3,8 @@ import children { Children }
 import exec
 import io
 import tasks
-import ./conversation { Conversation, Job, Paired }
-import ./protocol { Question, Request, Role }
+import ./conversation { Conversation, Job, Paired, Query }
+import ./protocol { Request, Role }
 
 // How long a helper gets to exit by itself once its input is closed, or after SIGTERM.
 const grace = 1s
@@ -26,7 +26,7 @@ pub type Pool {
   helpers: Helpers,
   processes: Children<Int>,
   workers: Map<Int, Worker> = Map(),  // These have the same keys as the processes.
-  queues: Map<Role, Deque<(Size, Question)>> = Map(),
+  queues: Map<Role, Deque<Query>> = Map(),
   last_key: Int = 0,
   // Tags are unique in the whole run, so even if a helper relays to a device that outlives it, a
   // late reply can't pass for the answer to a later question.
@@ -37,9 +37,9 @@ pub fn Pool.new(take helpers: Helpers) -> Pool {
   Pool { helpers, processes: Children<Int>.new(max_queued_bytes: 1 << 20) }
 }
 
-// Queues a question. `wait` will return exactly one reply to it, paired with `trial`.
-pub fn Pool.ask(edit self, trial: Size, take question: Question) {
-  @queues.get_or_insert(question.role(), Deque()).push_back((trial, question))
+// Queues a question. `wait` will return exactly one reply to it.
+pub fn Pool.ask(edit self, take query: Query) {
+  @queues.get_or_insert(query.question.role(), Deque()).push_back(query)
 }
 
 // Sends what it can, and waits until something happens or the task is canceled. Returns the replies
@@ -80,8 +80,8 @@ pub fn Pool.finish(edit self) {
 fn Pool.hand_out(edit self, role: Role) {
   while @queues.get(role) is some(queue) and not queue.is_empty() {
     key = @ready_worker(role) else return
-    (trial, question) = @queues.get_or_insert(role, Deque()).pop_front() else panic("it has one")
-    @send(key, trial, question)
+    query = @queues.get_or_insert(role, Deque()).pop_front() else panic("it has one")
+    @send(key, query)
   }
 }
 
@@ -129,10 +129,11 @@ fn Pool.start(edit self, role: Role) -> Int {
   @last_key
 }
 
-fn Pool.send(edit self, key: Int, trial: Size, question: Question) {
+fn Pool.send(edit self, key: Int, query: Query) {
   @last_tag += 1
   edit worker = @workers.get(key) else panic("the caller found this worker")
-  line = worker.conversation.ask(Job { trial, request: Request { tag: @last_tag, question } })
+  request = Request { tag: @last_tag, question: query.question }
+  line = worker.conversation.ask(Job { trial: query.trial, request })
 
   // A process that doesn't take the line will exit or time out, and `on_exit` deals with both.
   _ = @processes.send(key, line)
@@ -164,12 +165,12 @@ fn Pool.on_exit(edit self, key: Int, status: exec.ExitStatus) -> Paired? {
   warning = "lastdigit: at {job.request.question.input()}, the {worker.role} {complaint}"
   if worker.conversation.is_first_question() {
     io.print_error(warning)
-    return Paired { trial: job.trial, reply: :failed(complaint) }
+    return job.failed(complaint)
   }
 
   io.print_error("{warning} (asking a fresh copy)")
   fresh = @start(worker.role)
-  @send(fresh, job.trial, job.request.question)
+  @send(fresh, job.query())
   none
 }
 

@@ -1,5 +1,6 @@
 import exec { FakeExec, FakeStreams, Script, ScriptStep, Scripts }
 import ./number { Number }
+import ./protocol { Question, Reply }
 
 with Exec, Scripts = FakeExec.new(), Net = FakeStreams.new()
 
@@ -10,21 +11,30 @@ fn next_calculator(steps: [ScriptStep], code: Int = 0) {
   Exec.register_once("calc", script)
 }
 
+data Heard { trial: Size, reply: Reply }
+
+fn Pool.hear(edit self) -> List<Heard> {
+  @wait().map(paired => Heard { trial: paired.job.trial, reply: paired.reply })
+}
+
 fn new_pool(copies: Int = 1) -> Pool {
   Pool(Helpers { calculator: ["calc"], reference: ["ref"], copies, timeout: 5s })
 }
 
 // Asks about the inputs 100, 101 and so on, and returns the replies as they came.
-fn replies_to(count: Size, copies: Int = 1) -> List<Paired> {
+fn replies_to(count: Size, copies: Int = 1) -> List<Heard> {
   var pool = new_pool(copies)
-  for trial in 0..count { pool.ask(trial, :calculate(Number(100 + trial))) }
-  var replies = List<Paired>()
-  while replies.size < count { replies.append(pool.wait()) }
+  for trial in 0..count {
+    pool.ask(Query { trial, question: :calculate(Number(100 + trial)) })
+  }
+
+  var replies = List<Heard>()
+  while replies.size < count { replies.append(pool.hear()) }
   pool.finish()
   replies
 }
 
-fn answered(trial: Size, answer: Int) -> Paired { Paired { trial, reply: :answer(Number(answer)) } }
+fn answered(trial: Size, answer: Int) -> Heard { Heard { trial, reply: :answer(Number(answer)) } }
 
 test "replies that overtake each other keep their inputs" {
   next_calculator([:sleep(3s), :stdout("1 70\n"), :read_to_end])
@@ -37,14 +47,14 @@ test "a crash fails its own input, and half a number isn't an answer" {
   next_calculator([:stdout("1 7")], code: 9)
   next_calculator([:stdout("2 71\n"), :read_to_end])
   expect replies_to(2)
-    == [Paired { trial: 0, reply: :failed("exited with code 9") }, answered(1, 71)]
+    == [Heard { trial: 0, reply: :failed("exited with code 9") }, answered(1, 71)]
 }
 
 test "a helper that hangs is replaced" {
   next_calculator([:sleep(1h), :stdout("1 70\n")])
   next_calculator([:stdout("2 71\n"), :read_to_end])
   expect replies_to(2)
-    == [Paired { trial: 0, reply: :failed("didn't reply within 5s") }, answered(1, 71)]
+    == [Heard { trial: 0, reply: :failed("didn't reply within 5s") }, answered(1, 71)]
 }
 
 test "an input isn't blamed for what a used process does" {
@@ -60,9 +70,9 @@ test "a program that can't be run is a failure of the whole run" {
   expect replies_to(1) fails CannotStart { role: :calculator, .. }
 }
 
-fn Pool.next_replies(edit self) -> List<Paired> {
+fn Pool.next_replies(edit self) -> List<Heard> {
   loop {
-    replies = @wait()
+    replies = @hear()
     if not replies.is_empty() { return replies }
   }
 }
@@ -80,8 +90,8 @@ test "a helper may be idle for longer than the time limit" {
 
   var pool = new_pool()
   for trial in 0..2 {
-    pool.ask(trial, question)
-    expect pool.next_replies() == [Paired { trial, reply: :no_value }]
+    pool.ask(Query { trial, question })
+    expect pool.next_replies() == [Heard { trial, reply: :no_value }]
     _ = tasks.within(24h, () => pool.wait())
     expect Exec.signals.is_empty() and Exec.calls.size == 1
   }
@@ -113,7 +123,7 @@ test "nothing is believed from a helper that's being stopped" {
     :sleep(1h),
   ]
   Exec.register("calc", Script { steps, ignores_signals: true })
-  expect replies_to(1) == [Paired { trial: 0, reply: :failed("sent an unreadable reply: \"nan\"") }]
+  expect replies_to(1) == [Heard { trial: 0, reply: :failed("sent an unreadable reply: \"nan\"") }]
 }
 
 test "at the end, a helper gets a second to exit, and another after SIGTERM" {
