@@ -15,6 +15,10 @@ pub data Job { trial: Size, request: Request }
 
 pub fn Job.query(self) -> Query { Query { trial: @trial, question: @request.question } }
 
+pub spec fn Job.is_for(self, query: Query) -> Bool {
+  @trial == query.trial and @request.question == query.question
+}
+
 // Only a conversation can make one, so no other code can move a reply to another input.
 pub type Paired { pub readonly job: Job, pub readonly reply: Reply }
   claim @job.request.question.allows(@reply)
@@ -62,6 +66,17 @@ pub fn Conversation.hear(edit self, take bytes: List<u8>) -> Paired? {
 
   var paired: Paired? = none
   while @complaint is none and @next_line(edit bytes) is some(line) {
+    invariant match paired {
+      some(given) => old @job == given.job and @job is none
+      none => @job == old @job
+    }
+
+    invariant if paired is some(given) {
+      any Conversation.next_line(_, _) returned some(said) {
+        given.job.request.is_answered_by(said, given.reply)
+      }
+    }
+
     if @hear_line(line) is some(heard) { paired = heard }
   }
 

@@ -32,19 +32,46 @@ pub type Pool {
   // late reply can't pass for the answer to a later question.
   last_tag: Int = 0,
 }
+  claim every key, _ in @workers { key <= @last_key }
+  // A question goes only to the kind of helper that it's for.
+  claim every role, queue in @queues {
+    every query in queue { query.question.role() == role }
+  }
+  claim every _, worker in @workers {
+    if worker.conversation.job is some(job) { job.request.question.role() == worker.role }
+  }
+  claim every method { @last_tag >= old @last_tag }
 
 pub fn Pool.new(take helpers: Helpers) -> Pool {
   Pool { helpers, processes: Children<Int>.new(max_queued_bytes: 1 << 20) }
 }
 
+// How many replies to this query are still to come: it may be in a queue, or with a worker.
+pub spec fn Pool.owed(self, query: Query) -> Int {
+  @queues.values().sum(queue => queue.items().count(queued => queued == query))
+    + @workers.entry_list()
+      .count(entry => entry.value.conversation.job is some(job) and job.is_for(query))
+}
+
 // Queues a question. `wait` will return exactly one reply to it.
 pub fn Pool.ask(edit self, take query: Query) {
+  claim every other: Query {
+    @owed(other) == (old self).owed(other) + Int(other == old query)
+  }
+
   @queues.get_or_insert(query.question.role(), Deque()).push_back(query)
 }
 
 // Sends what it can, and waits until something happens or the task is canceled. Returns the replies
 // that came, if any.
 pub fn Pool.wait(edit self) -> List<Paired> {
+  // Whatever the helpers do, no query is lost, answered twice or changed, and no reply is made up.
+  claim every query: Query {
+    if succeeds {
+      @owed(query) + result.count(paired => paired.job.is_for(query)) == (old self).owed(query)
+    }
+  }
+
   for role in Role.all { @hand_out(role) }
   @processes.wait()
 
@@ -78,6 +105,8 @@ pub fn Pool.finish(edit self) {
 }
 
 fn Pool.hand_out(edit self, role: Role) {
+  claim every query: Query { @owed(query) == (old self).owed(query) }
+
   while @queues.get(role) is some(queue) and not queue.is_empty() {
     key = @ready_worker(role) else return
     query = @queues.get_or_insert(role, Deque()).pop_front() else panic("it has one")
@@ -85,8 +114,15 @@ fn Pool.hand_out(edit self, role: Role) {
   }
 }
 
+spec fn Pool.has_idle(self, key: Int, role: Role) -> Bool {
+  @workers.get(key) is some(worker) and worker.role == role and worker.conversation.is_ready()
+}
+
 // Finds an idle worker, or starts one if there's room.
 fn Pool.ready_worker(edit self, role: Role) -> Int? {
+  claim if succeeds and result is some(found) { @has_idle(found, role) }
+  claim every query: Query { @owed(query) == (old self).owed(query) }
+
   for key, worker in @workers {
     if worker.role == role and worker.conversation.is_ready() { return key }
   }
@@ -99,6 +135,8 @@ fn Pool.ready_worker(edit self, role: Role) -> Int? {
 }
 
 fn Pool.start(edit self, role: Role) -> Int {
+  claim every query: Query { @owed(query) == (old self).owed(query) }
+
   words = match role {
     :calculator => @helpers.calculator
     :reference => @helpers.reference
@@ -130,6 +168,16 @@ fn Pool.start(edit self, role: Role) -> Int {
 }
 
 fn Pool.send(edit self, key: Int, query: Query) {
+  proved require @has_idle(key, query.question.role())
+  claim every other: Query { @owed(other) == (old self).owed(other) + Int(other == query) }
+
+  // The question goes to this worker's own process, with a tag that has never been used.
+  claim @last_tag == old @last_tag + 1
+  claim @workers.get(key) is some(asked)
+    and asked.conversation.job is some(job)
+    and job.request.tag == @last_tag
+    and any Children<Int>.send(_, to, sent) returned _ { to == key and sent == job.request.line() }
+
   @last_tag += 1
   edit worker = @workers.get(key) else panic("the caller found this worker")
   request = Request { tag: @last_tag, question: query.question }
@@ -141,6 +189,11 @@ fn Pool.send(edit self, key: Int, query: Query) {
 }
 
 fn Pool.on_output(edit self, key: Int, take bytes: List<u8>) -> Paired? {
+  claim every query: Query {
+    @owed(query) + Int(result is some(paired) and paired.job.is_for(query))
+      == (old self).owed(query)
+  }
+
   edit worker = @workers.get(key) else panic("a worker is kept until its process exits")
   if worker.conversation.complaint is not none { return none }  // It's being stopped already.
 
@@ -155,6 +208,13 @@ fn Pool.on_output(edit self, key: Int, take bytes: List<u8>) -> Paired? {
 }
 
 fn Pool.on_exit(edit self, key: Int, status: exec.ExitStatus) -> Paired? {
+  claim every query: Query {
+    if succeeds {
+      @owed(query) + Int(result is some(paired) and paired.job.is_for(query))
+        == (old self).owed(query)
+    }
+  }
+
   worker = @workers.swap_remove(key) else panic("a worker is kept until its process exits")
   complaint = worker.conversation.complaint else describe(status, @helpers.timeout)
   job = worker.conversation.job else {

@@ -53,6 +53,8 @@ pub table BadReply | complaint: Str {
 
 // Whether the line is this request's tag and then this reply, with nothing else.
 pub spec fn Request.is_answered_by(self, line: Str, reply: Reply) -> Bool {
+  opaque
+
   words = line.word_list()
   words.size > 0 and words[0] == signed_decimal(@tag) and @question.allows(reply) and match reply {
     :answer(answer) => words.size == 2 and spells(words[1], answer)
