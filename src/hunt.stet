@@ -19,14 +19,43 @@ pub type Hunt {
   pub readonly findings: Findings = Findings(),
 }
 
+spec fn Hunt.awaits(self, query: Query) -> Bool {
+  @window.items().get(query.trial - @window_start) is some(trial) and trial.asks(query.question)
+}
+
+// The pool owes one reply to each unfinished trial, for the question that it's asking, and no
+// others.
+pub spec fn Hunt.agrees_with(self, pool: Pool) -> Bool {
+  every query: Query { pool.owed(query) == Int(@awaits(query)) }
+}
+
+pub spec fn Hunt.is_new(self) -> Bool { @window.size == 0 }
+
 pub fn Hunt.new(rules: Rules, take inputs: Inputs) -> Hunt { Hunt { rules, inputs } }
 
 // Checks inputs until there are none left, or the task is canceled.
 pub fn Hunt.run(edit self, edit pool: Pool) {
+  proved require @agrees_with(pool)
+
   @fill_window(edit pool)
   while not @window.is_empty() and not tasks.is_canceled() {
-    for paired in pool.wait() { @deliver(paired, edit pool) }
-    while @record_oldest() { @fill_window(edit pool) }
+    invariant @agrees_with(pool)
+
+    replies = pool.wait()
+    for at, paired in replies {
+      invariant every query: Query {
+        pool.owed(query) + replies[at..].count(left => left.job.is_for(query))
+          == Int(@awaits(query))
+      }
+
+      @deliver(paired, edit pool)
+    }
+
+    while @record_oldest() {
+      invariant @agrees_with(pool)
+
+      @fill_window(edit pool)
+    }
   }
 }
 
@@ -45,13 +74,30 @@ pub fn Hunt.close(edit self) -> Int {
 }
 
 fn Hunt.fill_window(edit self, edit pool: Pool) {
+  proved require @agrees_with(pool)
+  claim @agrees_with(pool)
+
   while @window.size < window_size and @inputs.next() is some(input) {
+    invariant @agrees_with(pool)
+
     @window.push_back(Trial { input })
     @ask(@window.size - 1, edit pool)
   }
 }
 
 fn Hunt.deliver(edit self, paired: Paired, edit pool: Pool) {
+  proved require @awaits(paired.job.query())
+
+  // A trial is only given the reply to the question that it's asking, about its own input.
+  claim before Trial.advance(trial, reply, rules) {
+    trial.asks(paired.job.request.question) and reply == paired.reply and rules == old @rules
+  }
+
+  claim every query: Query {
+    pool.owed(query) - Int(@awaits(query))
+      == (old pool).owed(query) - Int((old self).awaits(query)) + Int(paired.job.is_for(query))
+  }
+
   index = paired.job.trial - @window_start
   @window[index].advance(paired.reply, @rules)
   @ask(index, edit pool)
@@ -65,6 +111,8 @@ fn Hunt.ask(self, index: Int, edit pool: Pool) {
 
 // Returns false unless the oldest trial is done.
 fn Hunt.record_oldest(edit self) -> Bool {
+  claim every query: Query { @awaits(query) == (old self).awaits(query) }
+
   trial = @window.first() else return false
   :done(outcome) = trial.stage else return false
   @findings.record(trial.input, outcome)

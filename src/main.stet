@@ -108,6 +108,7 @@ fn complain(message: Str) -> u8 {
 
 // However the hunt ends, this stops the helpers and reports what was found.
 fn hunt_and_report(options: Options, edit hunt: Hunt) -> u8 {
+  proved require hunt.is_new()
   claim if hunt.findings.total() > 0 { io.write_stdout called }
 
   var pool = Pool(options.helpers())

@@ -43,6 +43,8 @@ pub type Pool {
   claim every method { @last_tag >= old @last_tag }
 
 pub fn Pool.new(take helpers: Helpers) -> Pool {
+  claim every query: Query { result.owed(query) == 0 }
+
   Pool { helpers, processes: Children<Int>.new(max_queued_bytes: 1 << 20) }
 }
 

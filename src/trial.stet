@@ -27,14 +27,18 @@ pub type Stage =
 
 pub data Trial { input: Number, stage: Stage = :calculating }
 
+// Whether the trial is waiting for the reply to this question.
+pub spec fn Trial.asks(self, question: Question) -> Bool {
+  match question {
+    :calculate(input) => input == @input and @stage is :calculating
+    :bound(input, asked) =>
+      input == @input and @stage is :bounding(_, precision, _) and asked == precision
+  }
+}
+
 // Returns none once the trial is done.
 pub fn Trial.question(self) -> Question? {
-  claim match result {
-    some(:calculate(input)) => input == @input and @stage is :calculating
-    some(:bound(input, asked)) =>
-      input == @input and @stage is :bounding(_, precision, _) and asked == precision
-    none => @stage is :done(_)
-  }
+  claim if result is some(question) { @asks(question) } else { @stage is :done(_) }
 
   match @stage {
     :calculating => :calculate(@input)
