@@ -18,6 +18,13 @@ pub type Hunt {
   window_start: Size = 0,  // the position in the run of the window's first trial
   pub readonly findings: Findings = Findings(),
 }
+  // The window holds the latest inputs, each once and just as it was given.
+  claim @window_start + @window.size == @inputs.given.size
+  claim every index, trial in @window { @inputs.given.get(@window_start + index) == trial.input }
+
+pub spec fn Hunt.inputs_tried(self) -> Int { @inputs.given.size }
+
+spec fn Hunt.under_way(self) -> Int { @window.items().count(trial => trial.stage is not :done(_)) }
 
 spec fn Hunt.awaits(self, query: Query) -> Bool {
   @window.items().get(query.trial - @window_start) is some(trial) and trial.asks(query.question)
@@ -29,13 +36,18 @@ pub spec fn Hunt.agrees_with(self, pool: Pool) -> Bool {
   every query: Query { pool.owed(query) == Int(@awaits(query)) }
 }
 
-pub spec fn Hunt.is_new(self) -> Bool { @window.size == 0 }
+pub spec fn Hunt.is_new(self) -> Bool { @inputs_tried() == 0 and @findings.total() == 0 }
 
-pub fn Hunt.new(rules: Rules, take inputs: Inputs) -> Hunt { Hunt { rules, inputs } }
+pub fn Hunt.new(rules: Rules, take inputs: Inputs) -> Hunt {
+  proved require inputs.given.is_empty()
+
+  Hunt { rules, inputs }
+}
 
 // Checks inputs until there are none left, or the task is canceled.
 pub fn Hunt.run(edit self, edit pool: Pool) {
-  proved require @agrees_with(pool)
+  proved require @agrees_with(pool), @findings.total() == @window_start
+  claim @findings.total() == @window_start
 
   @fill_window(edit pool)
   while not @window.is_empty() and not tasks.is_canceled() {
@@ -61,8 +73,19 @@ pub fn Hunt.run(edit self, edit pool: Pool) {
 
 // Records the trials that finished behind a slow one, and returns how many never finished.
 pub fn Hunt.close(edit self) -> Int {
+  claim result == (old self).under_way()
+  claim @findings.total() + result == (old @findings).total() + old @window.size
+  claim before Findings.record(_, input, outcome) {
+    any trial in old @window { trial.input == input and trial.stage == :done(outcome) }
+  }
+
   var unfinished = 0
   while @window.pop_front() is some(trial) {
+    invariant unfinished + @under_way() == (old self).under_way()
+    invariant @findings.total() + unfinished + @window.size
+      == (old @findings).total() + old @window.size
+
+    @window_start += 1
     if trial.stage is :done(outcome) {
       @findings.record(trial.input, outcome)
     } else {
@@ -80,7 +103,7 @@ fn Hunt.fill_window(edit self, edit pool: Pool) {
   while @window.size < window_size and @inputs.next() is some(input) {
     invariant @agrees_with(pool)
 
-    @window.push_back(Trial { input })
+    @window.push_back(Trial(input))
     @ask(@window.size - 1, edit pool)
   }
 }
@@ -111,6 +134,14 @@ fn Hunt.ask(self, index: Int, edit pool: Pool) {
 
 // Returns false unless the oldest trial is done.
 fn Hunt.record_oldest(edit self) -> Bool {
+  claim @window_start == old @window_start + Int(result)
+  claim @findings.total() == (old @findings).total() + Int(result)
+  claim before Findings.record(_, input, outcome) {
+    (old @window).first() is some(oldest)
+      and oldest.input == input
+      and oldest.stage == :done(outcome)
+  }
+
   claim every query: Query { @awaits(query) == (old self).awaits(query) }
 
   trial = @window.first() else return false

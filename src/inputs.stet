@@ -26,6 +26,7 @@ pub type Inputs {
   listed_taken: Size = 0,
   search: Search?,
   left_to_generate: Size,
+  pub readonly given: ProofOnly<List<Number>> = proof_only([]),  // all that `next` has returned
 }
 
 pub fn Inputs.new(take listed: List<Number>, take search: Search?, count: Size) -> Inputs {
@@ -34,6 +35,8 @@ pub fn Inputs.new(take listed: List<Number>, take search: Search?, count: Size) 
 
 // Returns none once there are no more.
 pub fn Inputs.next(edit self) -> Number? {
+  claim @given == if result is some(latest) { old @given + [latest] } else { old @given }
+
   // The listed inputs come first, in order and with every digit.
   claim @listed == old @listed
   claim if (old @listed).get(old @listed_taken) is some(listed) {
@@ -42,11 +45,18 @@ pub fn Inputs.next(edit self) -> Number? {
       and @left_to_generate == old @left_to_generate
   }
 
-  if @listed.get(@listed_taken) is some(input) {
-    @listed_taken += 1
-    return input
-  }
+  input = try (@next_listed() else @next_generated())
+  @given = proof_only(@given + [input])
+  input
+}
 
+fn Inputs.next_listed(edit self) -> Number? {
+  input = try @listed.get(@listed_taken)
+  @listed_taken += 1
+  input
+}
+
+fn Inputs.next_generated(edit self) -> Number? {
   if @left_to_generate == 0 { return none }
   @left_to_generate -= 1
   if edit @search is some(search) { search.next() } else { none }

@@ -111,6 +111,9 @@ fn hunt_and_report(options: Options, edit hunt: Hunt) -> u8 {
   proved require hunt.is_new()
   claim if hunt.findings.total() > 0 { io.write_stdout called }
 
+  // Every input that was tried is counted once: as a finding, or as still under way.
+  claim any Hunt.close(_) returned left { hunt.findings.total() + left == hunt.inputs_tried() }
+
   var pool = Pool(options.helpers())
   var failure: CannotStart? = none
   hunt.run(edit pool) catch e {

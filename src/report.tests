@@ -5,7 +5,7 @@ import ./verdict { Bounds }
 const rules = Rules { display: Display { digits: 3 }, max_precision: 8 }
 
 fn Findings.check(edit self, input: Str, answer: Str, low: Str, high: Str) {
-  var trial = Trial { input: parsed(input) }
+  var trial = Trial(parsed(input))
   trial.advance(:answer(parsed(answer)), rules)
   trial.advance(:bounds(Bounds { low: parsed(low), high: parsed(high) }), rules)
   :done(outcome) = trial.stage else panic("the first question was at the limit")

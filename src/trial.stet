@@ -25,7 +25,10 @@ pub type Stage =
   | bounding(answer: Number?, precision: Digits, earlier: List<Bounds>)
   | done(Outcome)
 
-pub data Trial { input: Number, stage: Stage = :calculating }
+// Only `advance` moves a trial on, so its claims cover every outcome.
+pub type Trial { pub readonly input: Number, pub readonly stage: Stage = :calculating }
+
+pub fn Trial.new(take input: Number) -> Trial { Trial { input } }
 
 // Whether the trial is waiting for the reply to this question.
 pub spec fn Trial.asks(self, question: Question) -> Bool {
