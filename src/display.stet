@@ -50,6 +50,11 @@ pub fn Display.round(self, number: Number) -> Number {
 
 // The rounded number with just the digits that are displayed, so equal values give `==` results.
 pub fn Display.show(self, number: Number) -> Number {
+  claim result.value() == @displayed(number.value())
+  claim result.exponent == @place_for(result.value())
+
+  proof @rounds_once(number.value())
+
   // A carry, as from 9.996 to 10.00, leaves one zero too many, which rounding again drops.
   @round(@round(number))
 }

@@ -150,7 +150,7 @@ proof fn digits_are_printed(whole: Int) {
   if whole >= 10 { digits_are_printed(whole / 10) }
 }
 
-proof fn zeros_add_digits(whole: Int, zeros: Int) {
+pub proof fn zeros_add_digits(whole: Int, zeros: Int) {
   require zeros >= 0
   claim if whole != 0 {
     digit_count(whole * power(10, zeros)) == digit_count(whole) + zeros

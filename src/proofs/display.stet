@@ -1,4 +1,4 @@
-// Why a larger number is never displayed as a smaller one.
+// Why a larger number is never displayed as a smaller one, and rounding again changes nothing.
 part of display
 
 pub proof fn Display.keeps_order(self, low: Int, high: Int) {
@@ -20,6 +20,41 @@ pub proof fn Display.keeps_order(self, low: Int, high: Int) {
     stays_on_its_side(low, low_place, sign, fence, @rounding)
     stays_on_its_side(high, high_place, sign, fence, @rounding)
   }
+}
+
+proof fn Display.rounds_once(self, value: Int) {
+  claim @displayed(@displayed(value)) == @displayed(value)
+
+  place = @place_for(value)
+  rounded = @displayed(value)
+  next_place = @place_for(rounded)
+  if next_place <= place {
+    stays_on_its_side(
+      rounded,
+      next_place,
+      rounded_steps(value, unit(place), @rounding),
+      place,
+      @rounding,
+    )
+  } else if rounded != 0 {
+    // There was a carry, so the rounded value is the power of ten just beyond the display.
+    beyond = place + @digits
+    digits_limit_size(value, beyond - lowest_place)
+    digits_limit_size(rounded, beyond - lowest_place)
+    stays_on_its_side(value, place, 1, beyond, @rounding)
+    stays_on_its_side(value, place, -1, beyond, @rounding)
+    sign = if rounded > 0 { 1 } else { -1 }
+    prove rounded == sign * unit(beyond)
+    number.zeros_add_digits(sign, beyond - lowest_place)
+    stays_on_its_side(rounded, next_place, sign, beyond, @rounding)
+  }
+}
+
+proof fn digits_limit_size(whole: Int, digits: Int) {
+  require digits >= 1
+  claim (digit_count(whole) <= digits) == (whole.abs() < power(10, digits))
+
+  if digits > 1 { digits_limit_size(whole.abs() / 10, digits - 1) }
 }
 
 proof fn rounding_is_unique(quotient: Int, value: Int, step: Int, rounding: Round) {
