@@ -2,12 +2,40 @@
 import big { Integer }
 import random { Rng }
 import ./display { Digits, Display }
-import ./number { Number, max_written_exponent }
+import ./number { Number, digit_count, lowest_place, max_written_exponent }
 
 pub type Domain { pub readonly low: Number, pub readonly high: Number, keypad: Display }
+  claim @has(@low)
+
+pub spec fn Domain.digits(self) -> Int { @keypad.digits }
+
+// Whether the number is in range, and has just the digits that the keypad would show.
+pub spec fn Domain.has(self, input: Number) -> Bool {
+  @low.value() <= input.value() <= @high.value()
+    and input.exponent == @keypad.place_for(input.value())
+}
+
+pub proof fn Domain.inputs_fit(self, input: Number) {
+  require @has(input)
+  claim digit_count(input.coefficient.value()) <= @digits()
+
+  number.zeros_add_digits(input.coefficient.value(), input.exponent - lowest_place)
+}
+
+pub proof fn Domain.has_one_spelling(self, a: Number, b: Number) {
+  claim if @has(a) and @has(b) and a.value() == b.value() { a == b }
+
+  a.coefficient.equals_by_value(b.coefficient)
+}
 
 // Returns none if no number from `from` to `to` fits in that many digits.
 pub fn Domain.between(from: Number, to: Number, digits: Digits) -> Domain? {
+  claim if result is some(domain) {
+    from.value() <= domain.low.value()
+      and domain.high.value() <= to.value()
+      and domain.digits() == digits
+  }
+
   // Without a finest place, there would be no end of ever smaller inputs next to zero.
   smallest = min(0, min(from.first_place(), to.first_place()))
   finest_place = max(smallest - 2 * digits, -max_written_exponent)
@@ -19,7 +47,7 @@ pub fn Domain.between(from: Number, to: Number, digits: Digits) -> Domain? {
 
 // Rounds a number to the nearest input, or returns none if that's out of range.
 pub fn Domain.admit(self, number: Number) -> Number? {
-  claim if result is some(found) { @low.value() <= found.value() <= @high.value() }
+  claim if result is some(found) { @has(found) }
 
   input = @keypad.show(number)
   if @low.compare(input) <= 0 and input.compare(@high) <= 0 { input } else { none }

@@ -24,6 +24,12 @@ pub type Search {
   used: Set<Number> = Set(),
   sweep: Number?,  // Every input below this one is used. It's none once they all are.
 }
+  claim every input in @landmarks { @domain.has(input) }
+  claim every input in @used { @domain.has(input) }
+  claim if @sweep is some(input) { @domain.has(input) }
+  claim every method {
+    @domain == old @domain and every input in old @used { @used.has(input) }
+  }
 
 pub fn Search.new(take domain: Domain, seed: Int) -> Search {
   // Routines tend to change their method, or lose their digits, at these.
@@ -49,6 +55,13 @@ pub fn Search.learn(edit self, input: Number, miss: Miss) {
 
 // Returns an input that it hasn't returned before, or none if there are no more.
 pub fn Search.next(edit self) -> Number? {
+  claim if result is some(fresh) { @domain.has(fresh) and @used.has(fresh) }
+  claim every earlier in old @used {
+    if result is some(fresh) { earlier.value() != fresh.value() }
+  } by {
+    if result is some(fresh) { @domain.has_one_spelling(earlier, fresh) }
+  }
+
   while @landmarks.pop() is some(input) {
     if @used.add(input) { return input }
   }
