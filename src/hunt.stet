@@ -48,9 +48,13 @@ pub fn Hunt.new(rules: Rules, take inputs: Inputs) -> Hunt {
 pub fn Hunt.run(edit self, edit pool: Pool) {
   proved require @agrees_with(pool), @findings.total() == @window_start
   claim @findings.total() == @window_start
+  claim if succeeds and is_interrupted never returned true {
+    @window.is_empty() and Inputs.next returned none
+  }
 
   @fill_window(edit pool)
-  while not @window.is_empty() and not tasks.is_canceled() {
+  while not @window.is_empty() and not is_interrupted() {
+    invariant @window.size >= window_size or Inputs.next returned none
     invariant @agrees_with(pool)
 
     replies = pool.wait()
@@ -64,12 +68,16 @@ pub fn Hunt.run(edit self, edit pool: Pool) {
     }
 
     while @record_oldest() {
+      invariant @window.size >= window_size or Inputs.next returned none
       invariant @agrees_with(pool)
 
       @fill_window(edit pool)
     }
   }
 }
+
+// A claim can name this, but not the function that it calls.
+fn is_interrupted() -> Bool { tasks.is_canceled() }
 
 // Records the trials that finished behind a slow one, and returns how many never finished.
 pub fn Hunt.close(edit self) -> Int {
@@ -99,6 +107,7 @@ pub fn Hunt.close(edit self) -> Int {
 fn Hunt.fill_window(edit self, edit pool: Pool) {
   proved require @agrees_with(pool)
   claim @agrees_with(pool)
+  claim @window.size >= window_size or Inputs.next returned none
 
   while @window.size < window_size and @inputs.next() is some(input) {
     invariant @agrees_with(pool)

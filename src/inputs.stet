@@ -5,11 +5,18 @@ import ./verdict { Miss }
 
 pub data BadLine { line_number: Int }
 
+fn without_comment(line: Str) -> Str { line.cut('#').0.trim() }
+
 // Reads one number from each line, apart from blank lines and comments.
 pub fn parse_list(text: Str) -> List<Number> {
+  claim if succeeds {
+    result == text.lines().filter_map(line => Number.parse(without_comment(line)))
+      and result.size == text.lines().count(line => not without_comment(line).is_empty())
+  }
+
   var numbers = List<Number>()
   for index, line in text.lines() {
-    written = line.cut('#').0.trim()
+    written = without_comment(line)
     if written.is_empty() { continue }
     numbers.push(Number.parse(written) else fail BadLine { line_number: index + 1 })
   }
@@ -30,12 +37,26 @@ pub type Inputs {
 }
 
 pub fn Inputs.new(take listed: List<Number>, take search: Search?, count: Size) -> Inputs {
+  claim result.listed == old listed
+    and result.listed_taken == 0
+    and result.left_to_generate == count
+
   Inputs { listed, search, left_to_generate: count }
 }
 
 // Returns none once there are no more.
 pub fn Inputs.next(edit self) -> Number? {
   claim @given == if result is some(latest) { old @given + [latest] } else { old @given }
+
+  // It gives as many generated inputs as were asked for, unless the search runs out.
+  claim if old @listed_taken >= @listed.size {
+    if old @left_to_generate == 0 or old @search is none {
+      result is none
+    } else {
+      @left_to_generate == old @left_to_generate - 1
+        and any Search.next(_) returned found { found == result }
+    }
+  }
 
   // The listed inputs come first, in order and with every digit.
   claim @listed == old @listed

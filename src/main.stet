@@ -60,6 +60,13 @@ fn words_of(line: CommandLine) -> Words {
 }
 
 fn Options.rules(self) -> Rules {
+  claim result.max_precision == @max_digits
+  claim result.display.digits == @digits and result.display.rounding == @rounding
+  claim match @places {
+    some(fixed) => result.display.finest_place == -fixed
+    none => result.display.finest_place == lowest_place
+  }
+
   finest_place = if @places is some(places) { -places } else { lowest_place }
   display = Display { digits: @digits, rounding: @rounding, finest_place }
   Rules { display, max_precision: @max_digits }
@@ -97,6 +104,8 @@ fn Options.search(self) -> Search? {
 }
 
 fn gather_inputs(options: Options) -> Inputs {
+  claim before Inputs.new(_, _, count) { count == options.count }
+
   listed = if options.file is some(file) { read_list(file) } else { List<Number>() }
   Inputs(listed, options.search(), options.count)
 }

@@ -110,7 +110,10 @@ spec fn is_justified(
       and found.miss.measures(rules.display, answer.value(), low, bounds)
     :done(:undecided(kept, last)) =>
       low != high and asked >= rules.max_precision and kept == answer and last == bounds
-    :bounding(kept, more, _) => low != high and more > asked and kept == calculated
+    :bounding(kept, more, _) => low != high
+      and asked < more
+      and more == min(2 * asked, rules.max_precision)
+      and kept == calculated
     :done(:unchecked(_)) => true
     :done(:both_refused) | :calculating => false
   }
