@@ -129,6 +129,46 @@ test "the defaults are 1,000 inputs, 10 digits, 20 errors and 4 copies" with sce
   })
 }
 
+test "by default, a reply may take 10s, and doubt lasts up to 1,000 digits" with scenarios {
+  with_tool(() => {
+    Exec.register("stuck", Script { steps: [:sleep(1h)] })
+    expect run_command("-c stuck -r ref in").stdout.ends_with("didn't reply within 10s\n")
+    expect run_command("-c good -r loose --digits 4 -", input: "6.4").stdout
+      .contains("\nUndecided at 1,000 digits\n")
+  })
+}
+
+test "a command is split as a shell would, and started only when it's needed" with scenarios {
+  with_tool(() => {
+    _ = run_command(`-c 'crashing a "b c" $HOME ; *' -r ref -`, input: "7")
+    expect Exec.calls == [["crashing", "a", "b c", "$HOME", ";", "*"]]
+  })
+}
+
+test "a failure between questions is only a warning" with scenarios {
+  with_tool(() => {
+    Exec.register("chatty", Script {
+      steps: [:read_until("\n"), :stdout("1 0.5\nhello\n"), :read_to_end],
+    })
+
+    expect run_command("-c chatty -r ref -", input: "2") == CommandResult {
+      stdout: "1 input: 1 right, 0 wrong, 0 undecided, 0 unchecked\n",
+      stderr: "lastdigit: between questions, the calculator spoke out of turn: \"hello\"\n",
+    }
+  })
+}
+
+// At no places, the weak spot's answers all show as a correct 0. Blind picks would hit it about 4
+// times, and 27 of its inputs are one step from the listed 7.
+test "worn guard digits steer the hunt before any result is wrong" with scenarios {
+  with_tool(() => {
+    expect run_command(
+      "-c weak -r ref in -j 1 --digits 4 --places 0 --from 3 --to 9000 -n 300"
+    ).exit_code == 0
+    expect Exec.stdin_of(0).count(" 7.") > 20
+  })
+}
+
 // The weak spot has 1,000 of the 54,001 inputs, so 600 blind picks would hit it about 6 times.
 test "the hunt closes in on a weak spot, in the same way however many copies run" with scenarios {
   with_tool(() => {

@@ -31,3 +31,9 @@ test "comparing sees digits that a float would lose" {
   expect parsed("1.00000000000000000000000000001").compare(parsed("1")) == 1
   expect parsed("-1e400").compare(parsed("-1e-400")) == -1
 }
+
+test "the longest numbers keep every digit" {
+  digits = "1234567890".repeat(3000)
+  text = each(digits, "-{digits[..12_345]}.{digits[12_345..]}", "1.{digits[1..]}e-99999")
+  expect "{parsed(text)}" == text
+}

@@ -4,10 +4,10 @@ import ./verdict { Bounds }
 
 const rules = Rules { display: Display { digits: 3 }, max_precision: 8 }
 
-fn Findings.check(edit self, input: Str, answer: Str, low: Str, high: Str) {
+fn Findings.check(edit self, input: Str, answer: Str, low: Str, high: Str, under: Rules = rules) {
   var trial = Trial(parsed(input))
-  trial.advance(:answer(parsed(answer)), rules)
-  trial.advance(:bounds(Bounds { low: parsed(low), high: parsed(high) }), rules)
+  trial.advance(:answer(parsed(answer)), under)
+  trial.advance(:bounds(Bounds { low: parsed(low), high: parsed(high) }), under)
   :done(outcome) = trial.stage else panic("the first question was at the limit")
   @record(trial.input, outcome)
 }
@@ -57,6 +57,17 @@ test "the exit code is 0 only if something was right and nothing is open" {
   expect findings.exit_code() == 3
   findings.check("9", "2", "3", "3")
   expect findings.exit_code() == 1
+}
+
+test "the widest display is shown to its last digit" {
+  wide = Rules { display: Display { digits: 10_000 }, max_precision: 10_000 }
+  start = "1.{"0".repeat(9998)}"
+  var findings = Findings()
+  findings.check("1", "{start}1", "{start}3", "{start}3", wide)
+  findings.check("2", "{start}4", "{start}5", "{start}6", wide)
+  report = render(findings, wide, 20)
+  expect report.contains("\n    2  1      {start}1  {start}3\n")
+  expect report.ends_with("\n2      {start}4  {start}5  {start}6\n")
 }
 
 // The first word of each row in the section that has this title.

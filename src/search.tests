@@ -15,6 +15,8 @@ fn Search.first_inputs(edit self, count: Int) -> List<Number> {
 test "the ends and the landmarks come first" {
   var search = search_of("-0.12345", "99.99", 3)
   expect search.first_inputs(4).map(input => "{input}") == ["-0.123", "99.9", "0.00", "1.00"]
+  search = search_of("-5", "5", 2)
+  expect search.first_inputs(5).map(input => "{input}") == ["-5.0", "5.0", "0.0", "1.0", "-1.0"]
 }
 
 test "a small range is tried in full, and then the search ends" {
@@ -106,4 +108,10 @@ test "inputs are in range, fit the digits and never repeat" (
     expect input.coefficient.magnitude.decimal().size <= digits
     expect inputs[..index].all(earlier => earlier.compare(input) != 0)
   }
+}
+
+test "digits go twice the display's length below the ones, or below a smaller end" {
+  (from, to, least) =
+    each(("-500", "900", "0.0001"), ("0", "900", "0.0001"), ("-9", "0.01", "0.000001"))
+  expect search_of(from, to, 2).domain.after(Number(0)) == parsed(least)
 }

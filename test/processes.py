@@ -9,13 +9,14 @@ from pathlib import Path
 EXACT = 'while read -r tag x digits; do echo "$tag $x $x"; done'
 
 
-def start(calculator, count, *options, reference=EXACT, stdout=subprocess.PIPE):
+def start(calculator, count, *options, reference=EXACT, stdout=subprocess.PIPE,
+          stderr=subprocess.DEVNULL):
     Path("reference.sh").write_text(reference)
     Path("calculator.sh").write_text(calculator)
     Path("inputs").write_text("\n".join(map(str, range(1, count + 1))))
     command = [os.environ["PROGRAM"], "-c", "sh calculator.sh", "-r", "sh reference.sh", "inputs"]
     return subprocess.Popen(
-        [*command, *options], stdout=stdout, stderr=subprocess.DEVNULL, text=True,
+        [*command, *options], stdout=stdout, stderr=stderr, text=True,
         preexec_fn=restore_signals)
 
 
@@ -110,6 +111,11 @@ def a_long_report_lists_every_open_case():
     assert unchecked == list(range(2, 140_001, 2))
 
 
+def a_helper_may_write_to_standard_error():
+    process = start("echo warming up >&2; exec cat", 1, stderr=subprocess.STDOUT)
+    expect(process, 0, "warming up\n" + all_right(1))
+
+
 def a_lost_report_is_a_failure():
     with open("/dev/full", "w") as full:
         expect(start("exec cat", 2, stdout=full), 2, None)
@@ -121,4 +127,5 @@ for ending in [None, signal.SIGINT, signal.SIGTERM, signal.SIGHUP, signal.SIGKIL
     no_process_outlives_the_run(ending)
 the_most_copies_share_a_long_run()
 a_long_report_lists_every_open_case()
+a_helper_may_write_to_standard_error()
 a_lost_report_is_a_failure()
