@@ -11,7 +11,11 @@ pub fn helper(name: Str) -> u8 {
   io.each_stdin_line(line => {
     text = line.utf8_lossy()
     words = text.words().list()
-    io.write_stdout("{words[0]} {reply(name, words[1..])}\n")
+    if name.strip_prefix("unruly_") is some(usual) {
+      misbehave(words[0], reply(usual, words[1..]))
+    } else {
+      io.write_stdout("{words[0]} {reply(name, words[1..])}\n")
+    }
   }) catch _ {
     return 9
   }
@@ -20,6 +24,29 @@ pub fn helper(name: Str) -> u8 {
 }
 
 type Crash {}
+
+// Goes wrong at random, but its first whole line with the right tag is always true.
+fn misbehave(tag: Str, truth: Str) {
+  lie = truth.words().map(_ => "99").join(" ")
+  number = tag.to_int() else panic("a tag is a number")
+  match Random.below(12) {
+    0 => fail Crash {}
+    1 => _ = tasks.sleep(Duration.from_ms(9900 + Random.below(200)))
+    2 => io.write_stdout("{number + 1} {lie}\n")
+    3 => io.write_stdout("{number - 1} {lie}\n")
+    4 => {
+      io.write_stdout("{tag} {lie}")
+      fail Crash {}
+    }
+    else => {}
+  }
+
+  io.write_stdout("{tag} {truth}\n")
+  if Random.below(6) == 0 {
+    _ = tasks.sleep(10ms)
+    io.write_stdout("{tag} {lie}\n")
+  }
+}
 
 fn reply(name: Str, question: [Str]) -> Text {
   x = parsed(question[0])

@@ -88,6 +88,16 @@ test "whatever fails, a good calculator is never called wrong" with scenarios {
   })
 }
 
+test "helpers that all misbehave at once never move a reply to another input" with scenarios {
+  with_tool(() => {
+    report = simulate(
+      only: [],
+      () => run_command("-c unruly_good -r unruly_ref -j 3 --from 2 --to 9 -n 30"),
+    ).stdout
+    expect report.starts_with("30 inputs: ") and report.contains(" right, 0 wrong, 0 undecided, ")
+  })
+}
+
 test "generated inputs follow the listed ones" with scenarios {
   with_tool(() => {
     expect run_command("-c good -r ref in --from -5 --to 5 -n 40").stdout
