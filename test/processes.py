@@ -112,8 +112,8 @@ def a_long_report_lists_every_open_case():
 
 
 def a_helper_may_write_to_standard_error():
-    process = start("echo warming up >&2; exec cat", 1, stderr=subprocess.STDOUT)
-    expect(process, 0, "warming up\n" + all_right(1))
+    process = start("echo warming up >&2; exec cat", 2, "-j", "1", stderr=subprocess.STDOUT)
+    expect(process, 0, "warming up\n" + all_right(2))
 
 
 def a_lost_report_is_a_failure():
