@@ -95,6 +95,7 @@ test "helpers that all misbehave at once never move a reply to another input" wi
       () => run_command("-c unruly_good -r unruly_ref -j 3 --from 2 --to 9 -n 30"),
     ).stdout
     expect report.starts_with("30 inputs: ") and report.contains(" right, 0 wrong, 0 undecided, ")
+    expect not report.contains(" 0 right")
   })
 }
 
