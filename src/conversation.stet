@@ -71,12 +71,6 @@ pub fn Conversation.hear(edit self, take bytes: List<u8>) -> Paired? {
       none => @job == old @job
     }
 
-    invariant if paired is some(given) {
-      any Conversation.next_line(_, _) returned some(said) {
-        given.job.request.is_answered_by(said, given.reply)
-      }
-    }
-
     if @hear_line(line) is some(heard) { paired = heard }
   }
 

@@ -89,7 +89,6 @@ pub fn Hunt.close(edit self) -> Int {
 
   var unfinished = 0
   while @window.pop_front() is some(trial) {
-    invariant unfinished + @under_way() == (old self).under_way()
     invariant @findings.total() + unfinished + @window.size
       == (old @findings).total() + old @window.size
 

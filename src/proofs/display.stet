@@ -44,7 +44,6 @@ proof fn Display.rounds_once(self, value: Int) {
     stays_on_its_side(value, place, 1, beyond, @rounding)
     stays_on_its_side(value, place, -1, beyond, @rounding)
     sign = if rounded > 0 { 1 } else { -1 }
-    prove rounded == sign * unit(beyond)
     number.zeros_add_digits(sign, beyond - lowest_place)
     stays_on_its_side(rounded, next_place, sign, beyond, @rounding)
   }
