@@ -25,15 +25,17 @@
 - The reference is first asked for five digits more than the display's, and then for twice as many
   each time. The last question is at exactly `--max-digits`.
 - A helper's command is split into words by a shell's quoting rules, but no shell runs it.
-- Helpers start when they're first needed, and that time counts toward the first `--timeout`.
+- Helpers start when they're first needed, and that time counts toward the first `--timeout`. A
+  helper with no open question has no time limit.
 - Each process has one question at a time. If it fails after answering others, the question goes to
   a fresh copy. Every failure gets a line on standard error, but one that a fresh copy doesn't
   repeat changes neither the report nor the exit code.
 - A reply counts only once its newline arrives, and may have up to 65,536 bytes, including that.
 - At the end, helpers get a second to exit after their input closes, and another after SIGTERM.
+- If a helper can't be started partway through a run, what was found is reported, and the exit code is 2.
 - SIGINT, SIGTERM and SIGHUP print the report so far, and the program then ends by that signal.
 - In a file of inputs, blank lines are skipped and `#` begins a comment. Its numbers are checked
-  first, unrounded, even if they repeat, and don't count toward `--count`.
+  first, unrounded, even if they repeat, and don't count toward `--count`. A search may pick one again.
 - A search begins with the range's ends, 0, 1 and -1. After that, about half of its picks are near
   the worst errors. It ends early if it has tried every input in the range.
 - No generated digit is more than twice `--digits` places below the first digit of the end that's

@@ -55,23 +55,43 @@ An input is *unchecked* if only one helper says `error`, if the reference contra
 bounds, or if a fresh copy of a helper crashes, hangs or sends a bad reply on it.
 
 ## What's proved, and what's only tested
-Proved, for numbers that have been read from their text:
-- Adding, comparing and rounding are exact, in all seven rounding modes.
-- A result is called wrong only when both bounds round to the same answer and the calculator's
-  rounds to another. It's called right only when all three agree. Either verdict holds for every
-  decimal between the bounds, up to a million places.
-- More digits are asked for only when the bounds round differently, and never beyond the limit. A
-  case that's in doubt there is undecided, unless the reference has contradicted itself.
-- A helper's line is accepted only if it begins with the tag of that process's open question. The
-  reply is marked as that question's, and closes it.
-- Recording a result adds exactly one to the total, and an undecided one is added to that list.
+The proofs cover calls that return, so they don't rule out a panic or a hang.
 
-Only tested:
-- Reading and printing numbers, counting units, ranking and the report. test/model.py compares
-  these with Python's decimal module.
-- Carrying each question to a process and its reply back to the input, and recording each input once.
-- Replacing helpers that fail, and leaving none running. test/processes.py tries real ones.
-- That generated inputs stay in range, never repeat, and close in on weak spots.
+**Numbers.** Reading a number keeps every digit in its place. Adding, comparing and rounding are
+exact, in all seven rounding modes. Splitting text into a sign, digits and an exponent, which
+spellings are accepted, and printing are only tested.
 
-Nothing can check that the reference's bounds really contain the true value. Each reply is checked
-at run time for bounds that are reversed, or that miss its earlier ones.
+**Verdicts.** A result is called wrong only when both bounds round to the same answer and the
+calculator's rounds to another. It's called right only when all three agree. Either verdict holds
+for every decimal between the bounds, up to a million places.
+
+**Precision.** More digits are asked for only when the bounds round differently, and never beyond
+the limit. A case that's in doubt there is undecided, unless the reference has contradicted itself.
+
+**Pairing.** A line is accepted only if it has the tag of the open question, and the reply's numbers
+are the ones on that line. Each question is sent with a new tag. Whatever the helpers do, no
+question is lost or answered twice, and its reply goes to the input that asked it. That lasts until
+a signal, or a helper that can't be started, ends the run. Starting the right command, writing a
+question as text and turning a process's output into lines are only tested.
+
+**Units and ranking.** An error's units are the distance from what's shown to the correct answer, in
+that answer's last place and rounded up. The ranking has each wrong result once, with the most units
+first. A tie goes to the answer that's further outside its bounds, in the same units. The proof of
+that order supposes that any two errors can be compared without a panic, which is only tested.
+
+**What's kept.** Every input that was tried is counted once, as a result or as still under way. A
+wrong result is kept with its own input, answer, correct answer and units, and an undecided one with
+its input, its answer and the last bounds. A row is made for every undecided or unchecked case. If
+there's any result, the program tries to write a report, even after a helper couldn't be started.
+The report's text is only tested, and test/model.py compares it with Python's decimal module.
+
+**Inputs.** Listed inputs are taken first, in order and unrounded. Generated ones are in range, fit
+the digits and never repeat one another. A run that isn't cut short goes on until it's given no more
+inputs. Only tested are that the search is given the range in the options, that it ends early only
+when that range is spent, and that it closes in on weak spots.
+
+**Processes** are only tested: time limits, replacing helpers that fail, signals, and leaving none
+running. test/processes.py tries real ones.
+
+**Checked at run time.** Nothing can check that the reference's bounds really contain the true
+value. Each reply is checked for bounds that are reversed, or that miss its earlier ones.
