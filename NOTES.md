@@ -32,7 +32,8 @@
   repeat changes neither the report nor the exit code.
 - A reply counts only once its newline arrives, and may have up to 65,536 bytes, including that.
 - At the end, helpers get a second to exit after their input closes, and another after SIGTERM.
-- If a helper can't be started partway through a run, what was found is reported, and the exit code is 2.
+- If a helper can't be started partway through a run, what was found is reported, and the exit code
+  is 2.
 - SIGINT, SIGTERM and SIGHUP print the report so far, and the program then ends by that signal.
 - In a file of inputs, blank lines are skipped and `#` begins a comment. Its numbers are checked
   first, unrounded, even if they repeat, and don't count toward `--count`. A search may pick one again.

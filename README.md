@@ -55,7 +55,8 @@ An input is *unchecked* if only one helper says `error`, if the reference contra
 bounds, or if a fresh copy of a helper crashes, hangs or sends a bad reply on it.
 
 ## What's proved, and what's only tested
-The proofs cover calls that return, so they don't rule out a panic or a hang.
+The proofs cover calls that return, so they don't rule out a panic or a hang. That the command
+line's options reach the proved code is only tested.
 
 **Numbers.** Reading a number keeps every digit in its place. Adding, comparing and rounding are
 exact, in all seven rounding modes. Splitting text into a sign, digits and an exponent, which
@@ -87,8 +88,8 @@ The report's text is only tested, and test/model.py compares it with Python's de
 
 **Inputs.** Listed inputs are taken first, in order and unrounded. Generated ones are in range, fit
 the digits and never repeat one another. A run that isn't cut short goes on until it's given no more
-inputs. Only tested are that the search is given the range in the options, that it ends early only
-when that range is spent, and that it closes in on weak spots.
+inputs. That a search ends early only when its range is spent, and that it closes in on weak spots,
+are only tested.
 
 **Processes** are only tested: time limits, replacing helpers that fail, signals, and leaving none
 running. test/processes.py tries real ones.

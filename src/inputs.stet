@@ -35,6 +35,10 @@ pub type Inputs {
   left_to_generate: Size,
   pub readonly given: ProofOnly<List<Number>> = proof_only([]),  // all that `next` has returned
 }
+  // A run has one search, which forgets no input.
+  claim every method {
+    if old @search is some(earlier) { @search is some(later) and later.continues(earlier) }
+  }
 
 pub fn Inputs.new(take listed: List<Number>, take search: Search?, count: Size) -> Inputs {
   claim result.listed == old listed
@@ -56,6 +60,10 @@ pub fn Inputs.next(edit self) -> Number? {
       @left_to_generate == old @left_to_generate - 1
         and any Search.next(_) returned found { found == result }
     }
+  }
+
+  claim if old @listed_taken >= @listed.size and result is some(generated) {
+    @search is some(later) and later.has_given(generated)
   }
 
   // The listed inputs come first, in order and with every digit.
@@ -84,5 +92,7 @@ fn Inputs.next_generated(edit self) -> Number? {
 }
 
 pub fn Inputs.learn(edit self, input: Number, miss: Miss) {
+  claim identical(self, Inputs { ..old self, search: @search })
+
   if edit @search is some(search) { search.learn(input, miss) }
 }

@@ -27,9 +27,13 @@ pub type Search {
   claim every input in @landmarks { @domain.has(input) }
   claim every input in @used { @domain.has(input) }
   claim if @sweep is some(input) { @domain.has(input) }
-  claim every method {
-    @domain == old @domain and every input in old @used { @used.has(input) }
-  }
+  claim every method { @continues(old self) }
+
+pub spec fn Search.has_given(self, input: Number) -> Bool { @used.has(input) }
+
+pub spec fn Search.continues(self, earlier: Search) -> Bool {
+  @domain == earlier.domain and every input in earlier.used { @used.has(input) }
+}
 
 pub fn Search.new(take domain: Domain, seed: Int) -> Search {
   // Routines tend to change their method, or lose their digits, at these.
