@@ -135,3 +135,20 @@ test "at the end, a helper gets a second to exit, and another after SIGTERM" {
   expect ends_after <= Clock.now() - began < ends_after + 50ms
   expect Exec.signals.has(:term) == is_signaled
 }
+
+test "a reply isn't lost when another copy can't be replaced at the same moment" {
+  next_calculator([:sleep(3s), :stdout("1 70\n"), :read_to_end])
+  next_calculator([:stdout("2 71\n"), :sleep(3s)], code: 9)
+  Exec.register_once("calc", Script { runnable: false })
+
+  var pool = new_pool(copies: 2)
+  for trial in 0..3 {
+    pool.ask(Query { trial, question: :calculate(Number(100 + trial)) })
+  }
+
+  expect pool.next_replies() == [answered(1, 71)]
+
+  _ = tasks.sleep(4s)  // The reply and the crash both come while the program is busy.
+  expect pool.next_replies() == [answered(0, 70)]
+  expect pool.next_replies() fails CannotStart { .. }
+}
