@@ -48,6 +48,7 @@ pub fn Hunt.new(rules: Rules, take inputs: Inputs) -> Hunt {
 pub fn Hunt.run(edit self, edit pool: Pool) {
   proved require @agrees_with(pool), @findings.total() == @window_start
   claim @findings.total() == @window_start
+  claim @agrees_with(pool)  // However the run ends, each reply that was read has been delivered.
   claim if succeeds and is_interrupted never returned true {
     @window.is_empty() and Inputs.next returned none
   }

@@ -71,6 +71,8 @@ pub fn Pool.wait(edit self) -> List<Paired> {
   claim every query: Query {
     if succeeds {
       @owed(query) + result.count(paired => paired.job.is_for(query)) == (old self).owed(query)
+    } else {
+      @owed(query) == (old self).owed(query)
     }
   }
 
