@@ -27,6 +27,7 @@ pub type Pool {
   processes: Children<Int>,
   workers: Map<Int, Worker> = Map(),  // These have the same keys as the processes.
   queues: Map<Role, Deque<Query>> = Map(),
+  retries: Deque<Query> = Deque(),  // Each is waiting for a fresh process of its own.
   last_key: Int = 0,
   // Tags are unique in the whole run, so even if a helper relays to a device that outlives it, a
   // late reply can't pass for the answer to a later question.
@@ -51,6 +52,7 @@ pub fn Pool.new(take helpers: Helpers) -> Pool {
 // How many replies to this query are still to come: it may be in a queue, or with a worker.
 pub spec fn Pool.owed(self, query: Query) -> Int {
   @queues.values().sum(queue => queue.items().count(queued => queued == query))
+    + @retries.items().count(queued => queued == query)
     + @workers.entry_list()
       .count(entry => entry.value.conversation.job is some(job) and job.is_for(query))
 }
@@ -76,6 +78,8 @@ pub fn Pool.wait(edit self) -> List<Paired> {
     }
   }
 
+  // Starting a process can fail, so that's all done before any reply is taken.
+  @hand_out_retries()
   for role in Role.all { @hand_out(role) }
   @processes.wait()
 
@@ -106,6 +110,16 @@ pub fn Pool.finish(edit self) {
   }
 
   @processes.stop_all()
+}
+
+fn Pool.hand_out_retries(edit self) {
+  claim every query: Query { @owed(query) == (old self).owed(query) }
+
+  while not @retries.is_empty() {
+    fresh = @start(@retries[0].question.role())
+    query = @retries.pop_front() else panic("it has one")
+    @send(fresh, query)
+  }
 }
 
 fn Pool.hand_out(edit self, role: Role) {
@@ -213,10 +227,8 @@ fn Pool.on_output(edit self, key: Int, take bytes: List<u8>) -> Paired? {
 
 fn Pool.on_exit(edit self, key: Int, status: exec.ExitStatus) -> Paired? {
   claim every query: Query {
-    if succeeds {
-      @owed(query) + Int(result is some(paired) and paired.job.is_for(query))
-        == (old self).owed(query)
-    }
+    @owed(query) + Int(result is some(paired) and paired.job.is_for(query))
+      == (old self).owed(query)
   }
 
   worker = @workers.swap_remove(key) else panic("a worker is kept until its process exits")
@@ -233,8 +245,7 @@ fn Pool.on_exit(edit self, key: Int, status: exec.ExitStatus) -> Paired? {
   }
 
   io.print_error("{warning} (asking a fresh copy)")
-  fresh = @start(worker.role)
-  @send(fresh, job.query())
+  @retries.push_back(job.query())
   none
 }
 
