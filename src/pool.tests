@@ -21,12 +21,17 @@ fn new_pool(copies: Int = 1) -> Pool {
   Pool(Helpers { calculator: ["calc"], reference: ["ref"], copies, timeout: 5s })
 }
 
-// Asks about the inputs 100, 101 and so on, and returns the replies as they came.
+// Asks about the inputs 100, 101 and so on.
+fn Pool.ask_about(edit self, count: Size) {
+  for trial in 0..count {
+    @ask(Query { trial, question: :calculate(Number(100 + trial)) })
+  }
+}
+
+// Returns the replies as they came.
 fn replies_to(count: Size, copies: Int = 1) -> List<Heard> {
   var pool = new_pool(copies)
-  for trial in 0..count {
-    pool.ask(Query { trial, question: :calculate(Number(100 + trial)) })
-  }
+  pool.ask_about(count)
 
   var replies = List<Heard>()
   while replies.size < count { replies.append(pool.hear()) }
@@ -126,6 +131,24 @@ test "nothing is believed from a helper that's being stopped" {
   expect replies_to(1) == [Heard { trial: 0, reply: :failed("sent an unreadable reply: \"nan\"") }]
 }
 
+test "what a helper says once it's stopped for being late isn't its answer" {
+  steps: List<ScriptStep> = [:read_until("\n"), :sleep(5.5s), :stdout("1 69\n"), :sleep(1h)]
+  Exec.register("calc", Script { steps, ignores_signals: true })
+  expect replies_to(1) == [Heard { trial: 0, reply: :failed("didn't reply within 5s") }]
+}
+
+test "a helper isn't stopped because its reply was read late" {
+  next_calculator([:stdout("1 70\n"), :read_to_end])
+  next_calculator([:sleep(1s), :stdout("2 71\n"), :read_to_end])
+
+  var pool = new_pool(copies: 2)
+  pool.ask_about(2)
+  expect pool.next_replies() == [answered(0, 70)]
+  _ = tasks.sleep(1m)
+  expect pool.next_replies() == [answered(1, 71)]
+  expect Exec.signals.is_empty()
+}
+
 test "at the end, a helper gets a second to exit, and another after SIGTERM" {
   (lingers, ends_after, is_signaled) = each((0.9s, 0.9s, false), (1.9s, 1.9s, true), (1h, 2s, true))
   steps: List<ScriptStep> = [:read_until("\n"), :stdout("1 70\n"), :read_to_end, :sleep(lingers)]
@@ -142,9 +165,7 @@ test "a reply isn't lost when another copy can't be replaced at the same moment"
   Exec.register_once("calc", Script { runnable: false })
 
   var pool = new_pool(copies: 2)
-  for trial in 0..3 {
-    pool.ask(Query { trial, question: :calculate(Number(100 + trial)) })
-  }
+  pool.ask_about(3)
 
   expect pool.next_replies() == [answered(1, 71)]
 

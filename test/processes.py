@@ -49,10 +49,11 @@ def each_fault_lands_on_its_own_input():
         6) echo "0 $x";;
         8) echo "$tag nan";;
         10) cat /dev/zero;;
+        12) trap 'echo "$tag 11.9"' TERM; sleep 100;;
         *) echo "$tag $x";;
     esac; done"""
     expect(start(calculator, 20, "--timeout", "3s"), 3, """\
-20 inputs: 15 right, 0 wrong, 0 undecided, 5 unchecked
+20 inputs: 14 right, 0 wrong, 0 undecided, 6 unchecked
 
 Unchecked
 input  reason
@@ -61,6 +62,7 @@ input  reason
 6      the calculator didn't begin its reply with the question's tag: "0 6"
 8      the calculator sent an unreadable reply: "nan"
 10     the calculator sent a line of over 65,536 bytes
+12     the calculator didn't reply within 3s
 """)
 
 
