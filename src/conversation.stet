@@ -30,6 +30,9 @@ pub type Conversation {
   has_replied: Bool = false,
   lines: streams.LineReader,
 }
+  claim every method {
+    if old @complaint is not none { @complaint is not none }
+  }
 
 pub fn Conversation.new() -> Conversation {
   Conversation { lines: streams.LineReader.new_fail_fast(max_line_bytes) }

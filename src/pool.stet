@@ -78,6 +78,12 @@ pub fn Pool.wait(edit self) -> List<Paired> {
     }
   }
 
+  // A helper is never believed once it has been told to stop. A time limit in `processes` would stop
+  // it without its conversation knowing.
+  claim never uses Children.stop except [Pool.dismiss]
+  claim never uses Children.set_time_limit
+  claim before Children<Int>.add(_, _, _, time_limit, _) { time_limit == forever }
+
   // Starting a process can fail, so that's all done before any reply is taken.
   @hand_out_retries()
   for role in Role.all { @hand_out(role) }
@@ -217,12 +223,19 @@ fn Pool.on_output(edit self, key: Int, take bytes: List<u8>) -> Paired? {
 
   paired = worker.conversation.hear(bytes)
   if worker.conversation.complaint is not none {
-    @processes.stop(key)
+    @dismiss(key)
   } else if paired is not none {
     @processes.set_time_limit(key, forever)
   }
 
   paired
+}
+
+fn Pool.dismiss(edit self, key: Int) {
+  proved require @workers.get(key) is some(worker) and worker.conversation.complaint is not none
+  claim before Children<Int>.stop(_, stopped) { stopped == key }
+
+  @processes.stop(key)
 }
 
 fn Pool.on_exit(edit self, key: Int, status: exec.ExitStatus) -> Paired? {
