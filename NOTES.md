@@ -26,7 +26,8 @@
   each time. The last question is at exactly `--max-digits`.
 - A helper's command is split into words by a shell's quoting rules, but no shell runs it.
 - Helpers start when they're first needed, and that time counts toward the first `--timeout`. A
-  helper with no open question has no time limit.
+  helper with no open question has no time limit, and time that this program spends on other work
+  doesn't count. Once a helper is told to stop, nothing that it says is used.
 - Each process has one question at a time. If it fails after answering others, the question goes to
   a fresh copy. Every failure gets a line on standard error, but one that a fresh copy doesn't
   repeat changes neither the report nor the exit code.

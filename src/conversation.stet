@@ -40,6 +40,10 @@ pub fn Conversation.new() -> Conversation {
 
 pub fn Conversation.is_ready(self) -> Bool { @job is none and @complaint is none }
 
+pub fn Conversation.awaits_reply(self) -> Bool { @job is not none and @complaint is none }
+
+pub fn Conversation.give_up(edit self, take complaint: Text) { @complaint = complaint }
+
 // Returns the line to send.
 pub fn Conversation.ask(edit self, job: Job) -> Text {
   require @is_ready()

@@ -20,7 +20,11 @@ pub data Helpers {
 
 pub data CannotStart { role: Role, reason: Text }
 
-type Worker { role: Role, conversation: Conversation }
+type Worker {
+  role: Role,
+  conversation: Conversation,
+  deadline: Duration = 0s,  // The open question is overdue once `time_waited` reaches this.
+}
 
 pub type Pool {
   helpers: Helpers,
@@ -32,6 +36,8 @@ pub type Pool {
   // Tags are unique in the whole run, so even if a helper relays to a device that outlives it, a
   // late reply can't pass for the answer to a later question.
   last_tag: Int = 0,
+  // Time limits count only this, since nothing is written or read while the program is busy.
+  time_waited: Duration = 0s,
 }
   claim every key, _ in @workers { key <= @last_key }
   // A question goes only to the kind of helper that it's for.
@@ -78,8 +84,8 @@ pub fn Pool.wait(edit self) -> List<Paired> {
     }
   }
 
-  // A helper is never believed once it has been told to stop. A time limit in `processes` would stop
-  // it without its conversation knowing.
+  // A helper is never believed once it has been told to stop. A time limit in `processes` would
+  // stop it without its conversation knowing.
   claim never uses Children.stop except [Pool.dismiss]
   claim never uses Children.set_time_limit
   claim before Children<Int>.add(_, _, _, time_limit, _) { time_limit == forever }
@@ -87,7 +93,7 @@ pub fn Pool.wait(edit self) -> List<Paired> {
   // Starting a process can fail, so that's all done before any reply is taken.
   @hand_out_retries()
   for role in Role.all { @hand_out(role) }
-  @processes.wait()
+  @wait_for_events()
 
   var replies = List<Paired>()
   while @processes.next() is some(event) {
@@ -100,6 +106,8 @@ pub fn Pool.wait(edit self) -> List<Paired> {
     if reply is some(paired) { replies.push(paired) }
   }
 
+  // This comes last, so that a reply that has already arrived is never too late.
+  @dismiss_overdue()
   replies
 }
 
@@ -116,6 +124,20 @@ pub fn Pool.finish(edit self) {
   }
 
   @processes.stop_all()
+}
+
+// Waits no longer than the next deadline.
+fn Pool.wait_for_events(edit self) {
+  var patience = forever
+  for _, worker in @workers {
+    if worker.conversation.awaits_reply() {
+      patience = min(patience, worker.deadline - @time_waited)
+    }
+  }
+
+  began = Clock.monotonic()
+  tasks.limit_waits(patience, () => @processes.wait())
+  @time_waited += Clock.monotonic() - began
 }
 
 fn Pool.hand_out_retries(edit self) {
@@ -206,10 +228,10 @@ fn Pool.send(edit self, key: Int, query: Query) {
   edit worker = @workers.get(key) else panic("the caller found this worker")
   request = Request { tag: @last_tag, question: query.question }
   line = worker.conversation.ask(Job { trial: query.trial, request })
+  worker.deadline = @time_waited + @helpers.timeout
 
   // A process that doesn't take the line will exit or time out, and `on_exit` deals with both.
   _ = @processes.send(key, line)
-  @processes.set_time_limit(key, @helpers.timeout)
 }
 
 fn Pool.on_output(edit self, key: Int, take bytes: List<u8>) -> Paired? {
@@ -222,13 +244,20 @@ fn Pool.on_output(edit self, key: Int, take bytes: List<u8>) -> Paired? {
   if worker.conversation.complaint is not none { return none }  // It's being stopped already.
 
   paired = worker.conversation.hear(bytes)
-  if worker.conversation.complaint is not none {
-    @dismiss(key)
-  } else if paired is not none {
-    @processes.set_time_limit(key, forever)
-  }
-
+  if worker.conversation.complaint is not none { @dismiss(key) }
   paired
+}
+
+fn Pool.dismiss_overdue(edit self) {
+  claim every query: Query { @owed(query) == (old self).owed(query) }
+
+  for key in @workers.keys() {
+    edit worker = @workers.get(key) else panic("a worker is kept until its process exits")
+    if worker.conversation.awaits_reply() and worker.deadline <= @time_waited {
+      worker.conversation.give_up("didn't reply within {@helpers.timeout}")
+      @dismiss(key)
+    }
+  }
 }
 
 fn Pool.dismiss(edit self, key: Int) {
@@ -245,7 +274,7 @@ fn Pool.on_exit(edit self, key: Int, status: exec.ExitStatus) -> Paired? {
   }
 
   worker = @workers.swap_remove(key) else panic("a worker is kept until its process exits")
-  complaint = worker.conversation.complaint else describe(status, @helpers.timeout)
+  complaint = worker.conversation.complaint else describe(status)
   job = worker.conversation.job else {
     io.print_error("lastdigit: between questions, the {worker.role} {complaint}")
     return none
@@ -262,12 +291,11 @@ fn Pool.on_exit(edit self, key: Int, status: exec.ExitStatus) -> Paired? {
   none
 }
 
-fn describe(status: exec.ExitStatus, timeout: Duration) -> Text {
+fn describe(status: exec.ExitStatus) -> Text {
   match status {
     :exited(code) => "exited with code {code}"
     :killed(signal) => "was killed by signal {signal}"
-    :timed_out => "didn't reply within {timeout}"
     :needs_terminal => "tried to use the terminal"
-    :not_runnable | :too_large | :canceled | :failed(_) => "was lost: {status}"
+    :not_runnable | :too_large | :timed_out | :canceled | :failed(_) => "was lost: {status}"
   }
 }

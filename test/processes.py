@@ -95,6 +95,20 @@ def no_process_outlives_the_run(sign):
     wait_until(lambda: not any(Path("/proc", pid).exists() for pid in pids.read_text().split()))
 
 
+def a_suspended_run_blames_no_helper():
+    calculator = """read -r tag x; touch asked
+        until [ -e suspended ]; do sleep 0.02; done
+        echo "$tag $x"; touch replied; exec cat"""
+    process = start(calculator, 2, "-j", "1", "--timeout", "3s", stderr=subprocess.STDOUT)
+    wait_until(Path("asked").exists)
+    process.send_signal(signal.SIGSTOP)
+    Path("suspended").touch()
+    wait_until(Path("replied").exists)
+    time.sleep(3)
+    process.send_signal(signal.SIGCONT)
+    expect(process, 0, all_right(2))
+
+
 def the_most_copies_share_a_long_run():
     expect(start("exec cat", 50_000, "-j", "128", "--timeout", "60s"), 0, all_right(50_000))
 
@@ -127,6 +141,7 @@ each_fault_lands_on_its_own_input()
 unruly_helpers_lose_no_reply()
 for ending in [None, signal.SIGINT, signal.SIGTERM, signal.SIGHUP, signal.SIGKILL]:
     no_process_outlives_the_run(ending)
+a_suspended_run_blames_no_helper()
 the_most_copies_share_a_long_run()
 a_long_report_lists_every_open_case()
 a_helper_may_write_to_standard_error()
