@@ -115,3 +115,11 @@ test "digits go twice the display's length below the ones, or below a smaller en
     each(("-500", "900", "0.0001"), ("0", "900", "0.0001"), ("-9", "0.01", "0.000001"))
   expect search_of(from, to, 2).domain.after(Number(0)) == parsed(least)
 }
+
+// A blind search would put about 2 of the last 1,000 there.
+test "inputs still gather near an error after thousands have been tried" {
+  var search = search_of("1e9", "9e9", 10)
+  search.learn(Number(5_555_555_555), off_by(1))
+  latest = search.first_inputs(3000).last_items(1000)
+  expect latest.count(input => is_between(input, 5_545_000_000, 5_565_000_000)) > 200
+}
