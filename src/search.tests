@@ -123,3 +123,29 @@ test "inputs still gather near an error after thousands have been tried" {
   latest = search.first_inputs(3000).last_items(1000)
   expect latest.count(input => is_between(input, 5_545_000_000, 5_565_000_000)) > 200
 }
+
+type ManyDigits = Int where 8 <= it <= 14
+type Tenths = Int where 10 <= it <= 98
+
+// The weak spot is the inputs that begin with the digits of `spot`, and its errors have no slope to
+// climb. Blind picks would hit it about 5 times in the last 400.
+test "steering lasts, wherever the weak spot is" (
+  spot: Tenths,
+  is_negative: Bool,
+  place: SmallPlace,
+  digits: ManyDigits,
+  seed: Int,
+) {
+  (from, to, weak) = if is_negative { (-99, -10, -spot) } else { (10, 99, spot) }
+  var search = search_of("{from}e{place}", "{to}e{place}", digits, seed), late_hits = 0
+  search.learn(Number(weak * 10 + weak.sign() * 5, place - 1), off_by(1))
+  for turn in 0..1200 {
+    input = search.next() else panic("the range has millions of inputs")
+    if Display { digits: 2, rounding: :down }.show(input) == Number(weak, place) {
+      search.learn(input, off_by(1))
+      if turn >= 800 { late_hits += 1 }
+    }
+  }
+
+  expect late_hits > 60
+}
