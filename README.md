@@ -9,13 +9,13 @@ errors, and ranks the errors by units in the last displayed place. It runs on Li
 `stet build` writes the program to tmp/main. The example helpers need Python 3.
 
     $ tmp/main -c examples/calculator.py -r 'examples/reference.py ln' --from 0.001 --to 1000 -n 5000 --top 3
-    5,000 inputs: 4,550 right, 450 wrong, 0 undecided, 0 unchecked
+    5,000 inputs: 4,585 right, 415 wrong, 0 undecided, 0 unchecked
 
-    Wrong, by units in the last place (the worst 3 of 450)
-      units  input        shown            correct
-    8999995  1.000000001  9.991000000e-10  9.999999995e-10
-    1099988  1.000000005  4.998900000e-9   4.999999988e-9
-    1099982  1.000000006  5.998900000e-9   5.999999982e-9
+    Wrong, by units in the last place (the worst 3 of 415)
+     units  input        shown           correct
+    899996  1.000000003  2.999100000e-9  2.999999996e-9
+    699960  1.000000009  8.999300000e-9  8.999999960e-9
+    699950  1.000000010  9.999300000e-9  9.999999950e-9
 
 To check inputs of your own, name a file with one on each line, or `-` for standard input. Here the
 reference isn't allowed enough digits to settle one of them:

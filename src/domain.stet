@@ -64,12 +64,16 @@ pub fn Domain.anywhere(self, edit rng: Rng) -> Number? {
   @admit(if rng.below(2) == 0 { @by_value(edit rng) } else { @by_magnitude(edit rng) })
 }
 
-// Picks an input near this one. The step may be in any of its places, so that a search can both
-// climb a broad slope and comb through the closest neighbors.
+// Picks an input near this one. The step may begin in any of its places, so that a search can both
+// climb a broad slope and comb through the closest neighbors. It goes on to the last place, or a
+// long search would run out of steps.
 pub fn Domain.near(self, input: Number, edit rng: Rng) -> Number? {
   finest = if input.is_zero() { @keypad.finest_place } else { @keypad.last_place(input) }
-  place = finest + rng.below(@keypad.digits)
-  @admit(input.add(Number(rng.between(-9, 9), place)))
+  sign = if rng.below(2) == 0 { -1 } else { 1 }
+  first_digit = rng.between(1, 9)
+  more_digits = rng.below(@keypad.digits)
+  step = random_digits(edit rng, first_digit, more_digits).mul_int(sign)
+  @admit(input.add(Number { coefficient: step, exponent: finest }))
 }
 
 fn Domain.by_value(self, edit rng: Rng) -> Number {

@@ -170,7 +170,7 @@ test "a failure between questions is only a warning" with scenarios {
 }
 
 // At no places, the weak spot's answers all show as a correct 0. Blind picks would hit it about 4
-// times, and 27 of its inputs are one step from the listed 7.
+// times, but it begins at the listed 7.
 test "worn guard digits steer the hunt before any result is wrong" with scenarios {
   with_tool(() => {
     expect run_command(
