@@ -37,3 +37,10 @@ test "the longest numbers keep every digit" {
   text = each(digits, "-{digits[..12_345]}.{digits[12_345..]}", "1.{digits[1..]}e-99999")
   expect "{parsed(text)}" == text
 }
+
+test "numbers at the limits are printed within them" {
+  ones = "1".repeat(29_999)
+  (text, printed) =
+    each(("0.000e-99999", "0e-99999"), (".1{ones}", "1.{ones}e-1"), ("1.{ones}e-6", "1.{ones}e-6"))
+  expect "{parsed(text)}" == printed
+}
