@@ -44,3 +44,14 @@ test "numbers at the limits are printed within them" {
     each(("0.000e-99999", "0e-99999"), (".1{ones}", "1.{ones}e-1"), ("1.{ones}e-6", "1.{ones}e-6"))
   expect "{parsed(text)}" == printed
 }
+
+test "whatever can be read is printed so that it can be read again, at every limit" {
+  size = each(2, 29_995, 30_000)
+  zeros = each(0, 1, size)
+  digits = "0".repeat(zeros) + "7".repeat(size - zeros)
+  point = each(0, 1, size)
+  exponent = each(-99_999, -7, -6, -1, 0, 1, 99_999)
+  read = Number.parse("{digits[..point]}.{digits[point..]}e{exponent}") else return
+  again = Number.parse("{read}")
+  expect again == read or read.is_zero() and again?.is_zero() == true
+}
