@@ -122,13 +122,19 @@ pub fn Number.compare(self, other: Number) -> Int {
   @sub(other).coefficient.sign()
 }
 
-// Prints every digit of the coefficient and no others, so 1.50 keeps its last zero.
+// Prints every digit of the coefficient and no others, so 1.50 keeps its last zero. Whatever
+// `parse` has read is printed within its limits.
 pub Number is Shown {
   fn text(self) -> Text {
     sign = if @coefficient.negative { "-" } else { "" }
     digits = @coefficient.magnitude.decimal()
-    first_place = @exponent + digits.size - 1
-    if @exponent > 0 or first_place < -6 {
+    first_place = if @is_zero() {
+      max(@exponent, -max_written_exponent)
+    } else {
+      @exponent + digits.size - 1
+    }
+
+    if @exponent > 0 or first_place < -6 or -@exponent >= max_written_digits {
       "{sign}{with_point(digits, digits.size - 1)}e{first_place}"
     } else {
       "{sign}{with_point(digits, -@exponent)}"
