@@ -96,3 +96,10 @@ test "--top limits only the errors, however many cases there are" {
     expect first_column(report, "Unchecked") == inputs
   }
 }
+
+test "one long input doesn't stretch the other rows" {
+  long = "1.{"1".repeat(29_999)}"
+  var findings = Findings()
+  for input in [long, "7"] { findings.record(parsed(input), :unchecked("it quit")) }
+  expect render(findings, rules, 20).ends_with("\ninput  reason\n{long}  it quit\n7      it quit\n")
+}
