@@ -103,3 +103,19 @@ test "one long input doesn't stretch the other rows" {
   for input in [long, "7"] { findings.record(parsed(input), :unchecked("it quit")) }
   expect render(findings, rules, 20).ends_with("\ninput  reason\n{long}  it quit\n7      it quit\n")
 }
+
+test "a long number, in any column of any section, lengthens only its own row" {
+  wide = Rules { display: Display { digits: 10_000, finest_place: 0 }, max_precision: 10_000 }
+  long = "9".repeat(each(200, 9000))
+  var findings = Findings()
+  for (input, answer, high) in [
+    ("1", "2", "3"),
+    each((long, "2", "3"), ("1", long, "3"), ("1", "2", long)),
+  ] {
+    findings.check(input, answer, high, high, wide)
+    findings.check(input, answer, "-{high}", high, wide)
+    findings.record(parsed(input), :unchecked("the calculator quit"))
+  }
+
+  expect render(findings, wide, 20).lines().all(line => line.contains(long) or line.size < 80)
+}
