@@ -1,10 +1,14 @@
 // The text of the report.
 import big { Integer }
+import printf
 import unicode
 import ./display { Display }
 import ./findings { Findings }
 import ./number { Number }
 import ./trial { Rules }
+
+// A longer cell sticks out of its column, or every other row would be padded to match it.
+const max_column_width = 80
 
 // Lists the `top` worst errors, and every case that's undecided or unchecked.
 pub fn render(findings: Findings, rules: Rules, top: Size) -> Text {
@@ -94,5 +98,24 @@ fn section(
 ) -> Text {
   if rows.is_empty() { return "" }
   rows.insert(0, header)
-  "\n{title}\n{unicode.format_table(rows, alignments)}"
+  widths = List.filled_by(header.size - 1, column => column_width(rows, column))
+  var text = "\n{title}\n"
+  for cells in rows {
+    for column, width in widths {
+      text.add(match alignments.get(column) else :left {
+        :left => "{cells[column].pad_end(width)}  "
+        :right => "{cells[column].pad_start(width)}  "
+      })
+    }
+
+    // The last cell isn't padded, and may quote a helper.
+    text.add("{printf.replace_control_chars(cells[widths.size])}\n")
+  }
+
+  text
+}
+
+fn column_width(rows: [List<Text>], column: Int) -> Int {
+  rows.map(cells => cells[column].size).filter(size => size <= max_column_width).max()
+    else panic("a header is short")
 }

@@ -119,3 +119,9 @@ test "a long number, in any column of any section, lengthens only its own row" {
 
   expect render(findings, wide, 20).lines().all(line => line.contains(long) or line.size < 80)
 }
+
+test "a helper's control characters don't reach the report" {
+  var findings = Findings()
+  findings.record(Number(7), :unchecked("it said {Char(27)}[2J\r"))
+  expect render(findings, rules, 20).ends_with("\n7      it said �[2J�\n")
+}
