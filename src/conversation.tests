@@ -40,6 +40,12 @@ test "a late repeat isn't taken for the next input's reply" {
   expect conversation.job == job(4, 42)
 }
 
+test "a reply that's only a tag is quoted without it" {
+  var conversation = asked()
+  expect conversation.hear("41\n".bytes) is none
+  expect conversation.complaint == "sent an unreadable reply: \"\""
+}
+
 test "an endless line is given up on" {
   var conversation = asked()
   expect conversation.hear("9".repeat(70_000).bytes) is none
