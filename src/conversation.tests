@@ -46,6 +46,19 @@ test "a reply that's only a tag is quoted without it" {
   expect conversation.complaint == "sent an unreadable reply: \"\""
 }
 
+test "a complaint doesn't depend on the tag, however the reply is spaced" (rest: Text) {
+  before = each("", " ", "\t")
+  after = each("", "\r", " {rest}", "\t{rest}", "  {rest}")
+  complaints = [7, 1234].map(tag => {
+    var conversation = Conversation()
+    _ = conversation.ask(job(3, tag))
+    _ = conversation.hear("{before}{tag}{after}\n".bytes)
+    conversation.complaint
+  })
+
+  expect complaints[0] == complaints[1]
+}
+
 test "an endless line is given up on" {
   var conversation = asked()
   expect conversation.hear("9".repeat(70_000).bytes) is none
