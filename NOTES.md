@@ -43,4 +43,5 @@
 - No generated digit is more than twice `--digits` places below the first digit of the end that's
   nearer to zero, or below the ones if that's lower. An end that is zero counts as 1.
 - In the report, a number of over 80 characters sticks out of its column, and doesn't widen it.
-- With helpers that always answer alike, the same options give the same report, whatever `--copies` is.
+- With helpers that always answer alike, the same options give the same report, whatever `--copies`
+  is. Tags depend on timing, so the exception is a bad reply with a tag in the part that's quoted.

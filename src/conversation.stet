@@ -105,7 +105,7 @@ fn Conversation.hear_line(edit self, line: Str) -> Paired? {
 
   reply = job.request.read_reply(line) catch bad {
     // The tag is left out, since it depends on timing and the report shouldn't.
-    @complaint = "{bad.complaint}: {quoted(line.trim_prefix("{job.request.tag} "))}"
+    @complaint = "{bad.complaint}: {quoted(without_tag(line, "{job.request.tag}"))}"
     return none
   }
 
@@ -118,6 +118,10 @@ fn Conversation.hear_line(edit self, line: Str) -> Paired? {
 // Stands in for the reply that a process never gave.
 pub fn Job.failed(take self, take complaint: Text) -> Paired {
   Paired { job: self, reply: :failed(complaint) }
+}
+
+fn without_tag(line: Str, tag: Str) -> Text {
+  if line.words().first() == tag { line.trim_start()[tag.size..].trim_start() } else { line }
 }
 
 fn quoted(line: Str) -> Text {
