@@ -123,6 +123,14 @@ fn hunt_and_report(options: Options, edit hunt: Hunt) -> u8 {
   // Every input that was tried is counted once: as a finding, or as still under way.
   claim any Hunt.close(_) returned left { hunt.findings.total() + left == hunt.inputs_tried() }
 
+  // A run passes only if something was right, and nothing was wrong, undecided or unchecked.
+  claim if result == 0 {
+    hunt.findings.right > 0
+      and hunt.findings.wrong.is_empty()
+      and hunt.findings.undecided.is_empty()
+      and hunt.findings.unchecked.is_empty()
+  }
+
   var pool = Pool(options.helpers())
   var failure: CannotStart? = none
   hunt.run(edit pool) catch e {

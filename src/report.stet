@@ -36,8 +36,15 @@ fn summary(findings: Findings) -> Text {
 }
 
 fn wrong_section(findings: Findings, display: Display, top: Size) -> Text {
+  // The rows are the top of the ranking, in its order.
   claim any section(_, _, rows, _) returned text {
-    text == result and rows.size == min(top, findings.wrong.size)
+    text == result
+      and rows.size == min(top, findings.wrong.size)
+      and any Findings.ranked(_) returned ranked {
+        every at, cells in rows {
+          ranked.get(at) is some(wrong) and cells.get(1) == "{wrong.input}"
+        }
+      }
   }
 
   rows = findings.ranked().first_items(top).map(wrong => row([

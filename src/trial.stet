@@ -56,8 +56,11 @@ pub fn Trial.advance(edit self, reply: Reply, rules: Rules) {
 
   // The calculator's reply is kept as it came, and decides nothing by itself.
   claim if old @stage is :calculating {
-    not (@stage is :done(:right(_) | :wrong(_) | :undecided(_, _)))
-      and (if reply is :answer(given) { @stage is :bounding(some(kept), _, _) and kept == given })
+    match reply {
+      :answer(given) => @stage is :bounding(some(kept), _, _) and kept == given
+      :no_value => @stage is :bounding(none, _, _)
+      else => @stage is :done(:unchecked(_))
+    }
   }
 
   claim if old @stage is :bounding(calculated, asked, _) {
@@ -95,9 +98,8 @@ spec fn is_justified(
   reply: Reply,
   rules: Rules,
 ) -> Bool {
-  (some(answer), :bounds(bounds)) = (calculated, reply)
-    else return next is :done(:unchecked(_))
-      or next is :done(:both_refused) and calculated is none and reply is :no_value
+  if calculated is none and reply is :no_value { return next is :done(:both_refused) }
+  (some(answer), :bounds(bounds)) = (calculated, reply) else return next is :done(:unchecked(_))
 
   shown = rules.display.displayed(answer.value())
   low = rules.display.displayed(bounds.low.value())
