@@ -8,6 +8,14 @@
   the last place of 0.000000000, at ten digits.
 - **What if the answer is plainly wrong, but the bounds still round differently?** The spec's rule
   is followed to the letter, so it's undecided. The report shows it beside both rounded bounds.
+- **Should a failure count if a fresh copy doesn't repeat it?** It's only a warning, so a calculator
+  that answers its first question and sends `nan` ever after passes with exit code 0. The
+  alternative is to count such failures in the report and exit with 3, even after one passing glitch.
+- **Should a search skip the listed inputs?** It doesn't, so one input can be counted and ranked
+  twice, as 7 and as 7.000000000. The alternative is to treat listed values as already used.
+- **Should correctly rounded answers steer the search?** Any answer outside its bounds does, behind
+  those that are wrong. So in a wide range, a lone weak spot gets about an eighth of the steered
+  picks. Favoring it more would find more errors there, and fewer weak spots elsewhere.
 
 ## Rules that must always hold
 1. A result is called wrong only when both reference bounds round to the same answer, and the
@@ -36,12 +44,14 @@
 - If a helper can't be started partway through a run, what was found is reported, and the exit code
   is 2.
 - SIGINT, SIGTERM and SIGHUP print the report so far, and the program then ends by that signal.
-- In a file of inputs, blank lines are skipped and `#` begins a comment. Its numbers are checked
-  first, unrounded, even if they repeat, and don't count toward `--count`. A search may pick one again.
+- In a file of inputs, lines end at LF or CR LF, blank ones are skipped and `#` begins a comment.
+  Its numbers are checked first, unrounded, even if they repeat, and don't count toward `--count`.
 - A search begins with the range's ends, 0, 1 and -1. After that, about half of its picks are near
-  the worst errors. It ends early if it has tried every input in the range.
+  the worst errors. A pick that's used or out of range is made again. It ends early if it has tried
+  every input in the range.
 - No generated digit is more than twice `--digits` places below the first digit of the end that's
-  nearer to zero, or below the ones if that's lower. An end that is zero counts as 1.
+  nearer to zero, or below the ones if that's lower. An end that is zero counts as 1. Nor is any
+  below the place of 1e-99999.
 - In the report, a number of over 80 characters sticks out of its column, and doesn't widen it.
 - With helpers that always answer alike, the same options give the same report, whatever `--copies`
   is. Tags depend on timing, so the exception is a bad reply with a tag in the part that's quoted.

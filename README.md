@@ -71,14 +71,15 @@ the limit. A case that's in doubt there is undecided, unless the reference has c
 
 **Pairing.** A line is accepted only if it has the tag of the open question, and the reply's numbers
 are the ones on that line. Each question is sent with a new tag. Whatever the helpers do, no
-question is lost or answered twice, and its reply goes to the input that asked it. That lasts until
-a signal, or a helper that can't be started, ends the run. Starting the right command, writing a
-question as text and turning a process's output into lines are only tested.
+question is lost or answered twice. Each reply that's accepted goes to the input that asked for it,
+even if a signal, or a helper that can't be started, ends the run. Starting the right command,
+writing a question as text and turning a process's output into lines are only tested.
 
 **Units and ranking.** An error's units are the distance from what's shown to the correct answer, in
 that answer's last place and rounded up. The ranking has each wrong result once, with the most units
 first. A tie goes to the answer that's further outside its bounds, in the same units. The proof of
-that order supposes that any two errors can be compared without a panic, which is only tested.
+that order supposes that any two errors can be compared without a panic, which is only tested. The
+report's rows of errors are for the inputs at the top of the ranking, in its order.
 
 **What's kept.** Every input that was tried is counted once, as a result or as still under way. A
 wrong result is kept with its own input, answer, correct answer and units, and an undecided one with
@@ -86,13 +87,17 @@ its input, its answer and the last bounds. A row is made for every undecided or 
 there's any result, the program tries to write a report, even after a helper couldn't be started.
 The report's text is only tested, and test/model.py compares it with Python's decimal module.
 
+**Exit code.** A run is given the code 0 only if some result is right, and none is wrong, undecided
+or unchecked. The other codes, and ending by a signal, are only tested.
+
 **Inputs.** Listed inputs are taken first, in order and unrounded. Generated ones are in range, fit
 the digits and never repeat one another. A run that isn't cut short goes on until it's given no more
-inputs. That a search ends early only when its range is spent, and that it closes in on weak spots,
-are only tested.
+inputs. Removing a file's comments, that a search ends early only when its range is spent, and that
+it closes in on weak spots and keeps trying them, are only tested.
 
-**Processes** are only tested: time limits, replacing helpers that fail, signals, and leaving none
-running. test/processes.py tries real ones.
+**Processes.** While replies are being read, a helper is told to stop only once it's marked as
+failed, and no reply is accepted from one with that mark. The rest is only tested: time limits,
+replacing helpers that fail, signals, and leaving none running. test/processes.py tries real ones.
 
 **Checked at run time.** Nothing can check that the reference's bounds really contain the true
 value. Each reply is checked for bounds that are reversed, or that miss its earlier ones.
