@@ -66,6 +66,43 @@ input  reason
 """)
 
 
+def a_calculator_that_keeps_failing_does_not_pass():
+    calculator = """read -r tag x; echo "$tag $x"
+        while read -r tag x; do echo "$tag nan"; done"""
+    expect(start(calculator, 3, "-j", "1"), 3,
+           all_right(3) + "The calculator also failed 2 times, and was replaced.\n")
+
+
+def a_failure_counts_unless_a_fresh_copy_repeats_it():
+    calculator = """used=no
+        while read -r tag x; do
+            case $x in
+                2) [ $used = yes ] && exit 7; echo "$tag 2.000000003";;
+                3) exit 9;;
+                *) echo "$tag $x";;
+            esac
+            used=yes
+        done"""
+    expect(start(calculator, 3, "-j", "1"), 1, """\
+3 inputs: 1 right, 1 wrong, 0 undecided, 1 unchecked
+The calculator also failed 1 time, and was replaced.
+
+Wrong, by units in the last place (the worst 1 of 1)
+units  input  shown        correct
+    3  2      2.000000003  2.000000000
+
+Unchecked
+input  reason
+3      the calculator exited with code 9
+""")
+
+
+def clean_exits_and_the_references_failures_do_not_count():
+    calculator = 'read -r tag x; echo "$tag $x"'
+    reference = 'read -r tag x digits; echo "$tag $x $x"; read -r tag x digits; exit 7'
+    expect(start(calculator, 3, "-j", "1", reference=reference), 0, all_right(3))
+
+
 def unruly_helpers_lose_no_reply():
     for misdeed in ['echo "$tag 0"', "exit 0", "exec <&-", "printf 7"]:
         calculator = f"""while read -r tag x; do
@@ -138,6 +175,9 @@ def a_lost_report_is_a_failure():
 
 
 each_fault_lands_on_its_own_input()
+a_calculator_that_keeps_failing_does_not_pass()
+a_failure_counts_unless_a_fresh_copy_repeats_it()
+clean_exits_and_the_references_failures_do_not_count()
 unruly_helpers_lose_no_reply()
 for ending in [None, signal.SIGINT, signal.SIGTERM, signal.SIGHUP, signal.SIGKILL]:
     no_process_outlives_the_run(ending)
