@@ -77,3 +77,54 @@ fn reciprocal(x: Number, digits: Int, rounding: Round) -> Number {
     Integer.from_int(10).pow(scale).div_rounded(x.coefficient, rounding) else panic("x is 0")
   Display { digits, rounding }.round(Number { coefficient, exponent: -scale - x.exponent })
 }
+
+pub type Fault = crash | hang | garble | wrong_tag | quit  // To quit is to exit with code 0.
+
+// What a helper does at one input.
+pub data Turn {
+  fault: Fault?,
+  even_if_fresh: Bool,  // Otherwise, only a copy that has answered before has the fault.
+  refuses: Bool,        // It answers "error".
+  chatters: Bool,       // An extra line follows the answer.
+}
+
+type Exit { code: u8 }
+
+// Plays "calc" or "ref" for y = x, where each input is an index in `turns`. The copy that answers
+// the last one goes on to `last_fault`. A copy whose input is closed says goodbye, and fails.
+pub fn act(name: Str, turns: [Turn], last_fault: Fault?) -> u8 {
+  var is_used = false
+  io.each_stdin_line(line => {
+    text = line.utf8_lossy()
+    [tag, x, ..] = text.words().list() else panic("a question has a tag and an input")
+    index = x.to_int() else panic("an input is an index")
+    turn = turns[index]
+    if turn.fault is some(fault) and (is_used or turn.even_if_fresh) { commit(fault, tag) }
+    if name == "ref" { _ = tasks.sleep(1s) }  // The run outlasts the calculator's last fault.
+
+    answer: Text = if turn.refuses { "error" } else if name == "ref" { "{x} {x}" } else { x }
+    io.write_stdout("{tag} {answer}\n{if turn.chatters { "hello\n" } else { "" }}")
+    is_used = true
+    if index == turns.size - 1 and last_fault is some(fault) {
+      _ = tasks.sleep(10ms)
+      commit(fault, tag)
+    }
+  }) catch e {
+    return if e is Exit(exit) { exit.code } else { 9 }
+  }
+
+  Console.print("goodbye")
+  5
+}
+
+fn commit(fault: Fault, tag: Str) {
+  match fault {
+    :crash => fail Exit { code: 7 }
+    :hang => _ = tasks.sleep(1h)
+    :garble => io.write_stdout("{tag} nan\n")
+    :wrong_tag => io.write_stdout("0 0\n")
+    :quit => {}
+  }
+
+  fail Exit { code: 0 }
+}

@@ -1,7 +1,7 @@
 // These tests run the real main on a simulated machine, with the helpers in fakes.tests.
 import exec { Script }
 import server/scenarios { CommandResult, run_command, start_command }
-import ./fakes
+import ./fakes { Fault, Turn }
 
 fn with_tool(scene: fn()) {
   scenarios.run(
@@ -96,6 +96,67 @@ test "helpers that all misbehave at once never move a reply to another input" wi
     ).stdout
     expect report.starts_with("30 inputs: ") and report.contains(" right, 0 wrong, 0 undecided, ")
     expect not report.contains(" 0 right")
+  })
+}
+
+// The number in the report's second line, or 0 if that line isn't about failures.
+fn failures_in(report: Str) -> Int {
+  rest = report.lines().get(1)?.strip_prefix("The calculator also failed ") else return 0
+  rest.cut(' ').0.to_int() else panic("the count is a number")
+}
+
+type Turns = List<Turn> where 1 <= it.size <= 6
+
+// The reference has the same faults as the calculator, and none of those count.
+test "a calculator's failures are counted once each, and then the run doesn't pass" (
+  turns: Turns,
+  last_fault: Fault?,
+) with scenarios {
+  var right = 0, unchecked = 0, failures = 0, is_used = false
+  for turn in turns {
+    if turn.fault is not none and turn.even_if_fresh {
+      unchecked += 1
+      is_used = false
+    } else {
+      if not turn.refuses { right += 1 }
+      if is_used and turn.fault is some(fault) and fault != :quit { failures += 1 }
+      if turn.chatters { failures += 1 }
+      is_used = not turn.chatters
+    }
+  }
+
+  if is_used and last_fault is some(:crash | :garble | :wrong_tag) { failures += 1 }
+
+  input = List.filled_by(turns.size, index => "{index}").join("\n")
+  scenarios.run(
+    main,
+    autostart: false,
+    other_programs: name => fakes.act(name, turns, last_fault),
+    scene: () => {
+      result = run_command("-c calc -r ref -j 1 -", input: input)
+      expect result.stdout.contains(": {right} right, 0 wrong, 0 undecided, {unchecked} unchecked")
+      expect failures_in(result.stdout) == failures
+      expect result.exit_code == if right > 0 and unchecked + failures == 0 { 0 } else { 3 }
+    },
+  )
+}
+
+test "when copies fail at once, the count agrees with the warnings" with scenarios {
+  with_tool(() => {
+    result = simulate(
+      only: [],
+      () => run_command("-c unruly_good -r unruly_ref -j 3 --from 2 --to 9 -n 30"),
+    )
+    warnings = result.stderr.lines().filter(line => line.contains(", the calculator "))
+    between = warnings.count(line => line.starts_with("lastdigit: between questions,"))
+
+    // A second warning about an input means that the fresh copy failed too.
+    places = warnings.map(line => line.cut(',').0)
+    answered = warnings.count(
+      line => line.ends_with("(asking a fresh copy)")
+        and places.count(place => place == line.cut(',').0) == 1
+    )
+    expect failures_in(result.stdout) == between + answered
   })
 }
 
