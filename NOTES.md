@@ -8,9 +8,8 @@
   the last place of 0.000000000, at ten digits.
 - **What if the answer is plainly wrong, but the bounds still round differently?** The spec's rule
   is followed to the letter, so it's undecided. The report shows it beside both rounded bounds.
-- **Should a failure count if a fresh copy doesn't repeat it?** It's only a warning, so a calculator
-  that answers its first question and sends `nan` ever after passes with exit code 0. The
-  alternative is to count such failures in the report and exit with 3, even after one passing glitch.
+- **Is it a failure to write part of a line and then exit with code 0?** Nothing is heard until its
+  newline arrives, so that copy is taken to have merely exited, and isn't counted.
 - **Should a search skip the listed inputs?** It doesn't, so one input can be counted and ranked
   twice, as 7 and as 7.000000000. The alternative is to treat listed values as already used.
 - **Should correctly rounded answers steer the search?** Any answer outside its bounds does, behind
@@ -28,6 +27,8 @@
 5. Every input that was tried is counted once in the report, and the worst errors come first.
 6. Generated inputs stay inside the range, fit the calculator's digits and never repeat.
 7. No helper process outlives the run.
+8. A run in which a calculator's failure was counted never exits with 0, and no failure is counted
+   twice.
 
 ## Other rules
 - The reference is first asked for five digits more than the display's, and then for twice as many
@@ -37,8 +38,10 @@
   helper with no open question has no time limit, and time that this program spends on other work
   doesn't count. Once a helper is told to stop, nothing that it says is used.
 - Each process has one question at a time. If it fails after answering others, the question goes to
-  a fresh copy. Every failure gets a line on standard error, but one that a fresh copy doesn't
-  repeat changes neither the report nor the exit code.
+  a fresh copy. Every failure gets a line on standard error.
+- A calculator's failure isn't counted if the fresh copy fails too, in any way, or hasn't answered
+  when the run is cut short. `error` is an answer. Once the helpers' input is closed at the end,
+  nothing that they do is counted.
 - A reply counts only once its newline arrives, and may have up to 65,536 bytes, including that.
 - At the end, helpers get a second to exit after their input closes, and another after SIGTERM.
 - If a helper can't be started partway through a run, what was found is reported, and the exit code

@@ -32,10 +32,10 @@ Describe your display with `--digits` (10 by default), `--rounding` (half_up) an
 
 | Exit code | Meaning |
 |-|-|
-| 0 | Every result is right, or was refused by both helpers |
+| 0 | Every result is right, or was refused by both helpers, and no failure was counted |
 | 1 | Some result is wrong |
 | 2 | A bad option or file, a helper that can't be started, or a report that can't be written |
-| 3 | None is wrong, but some are undecided or unchecked, or nothing was compared |
+| 3 | None is wrong, but some are undecided or unchecked, the calculator failed, or nothing was compared |
 
 ## Writing helpers
 A helper reads a line, writes a line, **flushes its output**, and goes on until its input ends.
@@ -53,6 +53,12 @@ A helper reads a line, writes a line, **flushes its output**, and goes on until 
 
 An input is *unchecked* if only one helper says `error`, if the reference contradicts its earlier
 bounds, or if a fresh copy of a helper crashes, hangs or sends a bad reply on it.
+
+If the calculator crashes, is late, sends a bad reply or talks out of turn, and a fresh copy then
+answers the question or none was open, that failure is counted. The input keeps the fresh copy's
+verdict, but the run doesn't pass, and the report's second line is like `The calculator also failed
+2 times, and was replaced.` The count may depend on timing and on `--copies`. A copy that merely
+exits with code 0 isn't counted, and nor is a reference's failure or stopping the helpers at the end.
 
 ## What's proved, and what's only tested
 The proofs cover calls that return, so they don't rule out a panic or a hang. That the command
@@ -87,8 +93,10 @@ its input, its answer and the last bounds. A row is made for every undecided or 
 there's any result, the program tries to write a report, even after a helper couldn't be started.
 The report's text is only tested, and test/model.py compares it with Python's decimal module.
 
-**Exit code.** A run is given the code 0 only if some result is right, and none is wrong, undecided
-or unchecked. The other codes, and ending by a signal, are only tested.
+**Exit code.** A run is given the code 0 only if some result is right, none is wrong, undecided or
+unchecked, and no failure of the calculator was counted. The count is the size of a set of copies,
+so none is counted twice. Which copies go in that set, the other codes, and ending by a signal, are
+only tested.
 
 **Inputs.** Listed inputs are taken first, in order and unrounded. Generated ones are in range, fit
 the digits and never repeat one another. A run that isn't cut short goes on until it's given no more

@@ -13,6 +13,7 @@ pub type Findings {
   pub readonly wrong: List<Wrong> = [],
   pub readonly undecided: List<Undecided> = [],
   pub readonly unchecked: List<Unchecked> = [],
+  pub readonly failures: Size = 0,  // the calculator's, apart from those in `unchecked`
 }
 
 pub fn Findings.new() -> Findings { Findings {} }
@@ -25,6 +26,7 @@ pub fn Findings.record(edit self, input: Number, outcome: Outcome) {
   claim @total() == (old self).total() + 1
 
   // The outcome is kept with its own input and numbers, and nothing else changes.
+  claim @failures == old @failures
   claim @right == old @right + if outcome is :right(_) { 1 } else { 0 }
   claim @wrong
     == if outcome is :wrong(found) {
@@ -57,6 +59,8 @@ pub fn Findings.record(edit self, input: Number, outcome: Outcome) {
   }
 }
 
+pub fn Findings.record_failures(edit self, count: Size) { @failures += count }
+
 // The wrong results, worst first.
 pub fn Findings.ranked(self) -> List<Wrong> {
   claim is_permutation(result, @wrong)
@@ -80,9 +84,13 @@ pub fn Findings.ranked(self) -> List<Wrong> {
 
 // A run in which nothing could be compared doesn't pass.
 pub fn Findings.exit_code(self) -> u8 {
-  claim (result == 0) == (@right > 0 and @right + @both_refused == @total())
+  claim (result == 0) == (@right > 0 and @right + @both_refused == @total() and @failures == 0)
   claim (result == 1) == (@wrong.size > 0)
 
   if not @wrong.is_empty() { return 1 }
-  if @right > 0 and @undecided.is_empty() and @unchecked.is_empty() { 0 } else { 3 }
+  if @right > 0 and @undecided.is_empty() and @unchecked.is_empty() and @failures == 0 {
+    0
+  } else {
+    3
+  }
 }

@@ -36,7 +36,9 @@ pub spec fn Hunt.agrees_with(self, pool: Pool) -> Bool {
   every query: Query { pool.owed(query) == Int(@awaits(query)) }
 }
 
-pub spec fn Hunt.is_new(self) -> Bool { @inputs_tried() == 0 and @findings.total() == 0 }
+pub spec fn Hunt.is_new(self) -> Bool {
+  @inputs_tried() == 0 and @findings.total() == 0 and @findings.failures == 0
+}
 
 pub fn Hunt.new(rules: Rules, take inputs: Inputs) -> Hunt {
   proved require inputs.given.is_empty()
@@ -80,8 +82,10 @@ pub fn Hunt.run(edit self, edit pool: Pool) {
 // A claim can name this, but not the function that it calls.
 fn is_interrupted() -> Bool { tasks.is_canceled() }
 
-// Records the trials that finished behind a slow one, and returns how many never finished.
-pub fn Hunt.close(edit self) -> Int {
+// Records the calculator's failures, and the trials that finished behind a slow one. Returns how
+// many trials never finished.
+pub fn Hunt.close(edit self, pool: Pool) -> Int {
+  claim @findings.failures == old @findings.failures + pool.failed_calculators.size
   claim result == (old self).under_way()
   claim @findings.total() + result == (old @findings).total() + old @window.size
   claim before Findings.record(_, input, outcome) {
@@ -101,6 +105,7 @@ pub fn Hunt.close(edit self) -> Int {
     }
   }
 
+  @findings.record_failures(pool.failed_calculators.size)
   unfinished
 }
 

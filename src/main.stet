@@ -121,11 +121,18 @@ fn hunt_and_report(options: Options, edit hunt: Hunt) -> u8 {
   claim if hunt.findings.total() > 0 { io.write_stdout called }
 
   // Every input that was tried is counted once: as a finding, or as still under way.
-  claim any Hunt.close(_) returned left { hunt.findings.total() + left == hunt.inputs_tried() }
+  claim any Hunt.close(_, _) returned left { hunt.findings.total() + left == hunt.inputs_tried() }
 
-  // A run passes only if something was right, and nothing was wrong, undecided or unchecked.
+  // The report has the pool's last count of failures.
+  claim any Pool.finish(finished) returned _ {
+    hunt.findings.failures == finished.failed_calculators.size
+  }
+
+  // A run passes only if something was right, no failure was counted, and nothing was wrong,
+  // undecided or unchecked.
   claim if result == 0 {
     hunt.findings.right > 0
+      and hunt.findings.failures == 0
       and hunt.findings.wrong.is_empty()
       and hunt.findings.undecided.is_empty()
       and hunt.findings.unchecked.is_empty()
@@ -140,7 +147,7 @@ fn hunt_and_report(options: Options, edit hunt: Hunt) -> u8 {
 
   pool.finish()
 
-  unfinished = hunt.close()
+  unfinished = hunt.close(pool)
   if failure is none or hunt.findings.total() > 0 {
     text = report.render(hunt.findings, options.rules(), options.top) + report.ending(unfinished)
     tasks.uncanceled(forever, () => io.write_stdout(text)) catch e {

@@ -217,14 +217,23 @@ test "a command is split as a shell would, and started only when it's needed" wi
   })
 }
 
-test "a failure between questions is only a warning" with scenarios {
+test "a failure between questions counts, even if the run ends before that copy does"
+    with scenarios {
+  ignores_signals = each(false, true)
+  stdout = """
+    1 input: 1 right, 0 wrong, 0 undecided, 0 unchecked
+    The calculator also failed 1 time, and was replaced.
+
+    """
   with_tool(() => {
     Exec.register("chatty", Script {
       steps: [:read_until("\n"), :stdout("1 0.5\nhello\n"), :read_to_end],
+      ignores_signals,
     })
 
     expect run_command("-c chatty -r ref -", input: "2") == CommandResult {
-      stdout: "1 input: 1 right, 0 wrong, 0 undecided, 0 unchecked\n",
+      exit_code: 3,
+      stdout,
       stderr: "lastdigit: between questions, the calculator spoke out of turn: \"hello\"\n",
     }
   })
@@ -261,6 +270,27 @@ test "Ctrl-C reports what has been found, even behind a stuck input" with scenar
     expect process.wait_for_exit(4s) == 130
     expect process.stdout().starts_with("1 input: 0 right, 1 wrong,")
     expect process.stdout().ends_with("\nStopped early, with 1 more input under way.\n")
+  })
+}
+
+test "after Ctrl-C, a failure counts only if its fresh copy had answered" with scenarios {
+  (delay, failures) = each((1s, 1), (1h, 0))
+  with_tool(() => {
+    Exec.register_once("calc", Script {
+      code: 9,
+      steps: [:read_until("\n"), :stdout("1 5\n"), :read_until("\n")],
+    })
+
+    Exec.register_once("calc", Script {
+      steps: [:read_until("\n"), :sleep(delay), :stdout("4 5\n"), :read_to_end],
+    })
+
+    Exec.register("stuck", Script { steps: [:sleep(1h)] })
+    process = start_command("-c calc -r stuck -j 1 in")
+    _ = tasks.sleep(5s)
+    process.signal(:int)
+    expect process.wait_for_exit(4s) == 130
+    expect failures_in(process.stdout()) == failures
   })
 }
 

@@ -23,15 +23,23 @@ pub data CannotStart { role: Role, reason: Text }
 type Worker {
   role: Role,
   conversation: Conversation,
-  deadline: Duration = 0s,  // The open question is overdue once `time_waited` reaches this.
+  deadline: Duration = 0s,       // The open question is overdue once `time_waited` reaches this.
+  replaces_failed: Int? = none,  // the key of the copy that failed on this one's first question
 }
+
+// A question that's waiting for a fresh process of its own. `failed` is the key of the copy that
+// had it, unless that one merely quit.
+data Retry { query: Query, failed: Int? }
 
 pub type Pool {
   helpers: Helpers,
   processes: Children<Int>,
   workers: Map<Int, Worker> = Map(),  // These have the same keys as the processes.
   queues: Map<Role, Deque<Query>> = Map(),
-  retries: Deque<Query> = Deque(),  // Each is waiting for a fresh process of its own.
+  retries: Deque<Retry> = Deque(),
+  // The keys of the calculator's copies that failed without leaving an input unchecked. A copy's
+  // first failure is its last, so none can be counted twice.
+  pub readonly failed_calculators: Set<Int> = Set(),
   last_key: Int = 0,
   // Tags are unique in the whole run, so even if a helper relays to a device that outlives it, a
   // late reply can't pass for the answer to a later question.
@@ -48,6 +56,9 @@ pub type Pool {
     if worker.conversation.job is some(job) { job.request.question.role() == worker.role }
   }
   claim every method { @last_tag >= old @last_tag }
+  claim every method {
+    every key in old @failed_calculators { @failed_calculators.has(key) }
+  }
 
 pub fn Pool.new(take helpers: Helpers) -> Pool {
   claim every query: Query { result.owed(query) == 0 }
@@ -58,7 +69,7 @@ pub fn Pool.new(take helpers: Helpers) -> Pool {
 // How many replies to this query are still to come: it may be in a queue, or with a worker.
 pub spec fn Pool.owed(self, query: Query) -> Int {
   @queues.values().sum(queue => queue.items().count(queued => queued == query))
-    + @retries.items().count(queued => queued == query)
+    + @retries.items().count(retry => retry.query == query)
     + @workers.entry_list()
       .count(entry => entry.value.conversation.job is some(job) and job.is_for(query))
 }
@@ -113,6 +124,8 @@ pub fn Pool.wait(edit self) -> List<Paired> {
 
 // Closes the helpers' input, and stops any that don't take the hint.
 pub fn Pool.finish(edit self) {
+  claim identical(@failed_calculators, old @failed_calculators)
+
   for key, _ in @workers {
     @processes.close(key)
     @processes.set_time_limit(key, grace)
@@ -144,9 +157,9 @@ fn Pool.hand_out_retries(edit self) {
   claim every query: Query { @owed(query) == (old self).owed(query) }
 
   while not @retries.is_empty() {
-    fresh = @start(@retries[0].question.role())
-    query = @retries.pop_front() else panic("it has one")
-    @send(fresh, query)
+    fresh = @start(@retries[0].query.question.role(), replaces_failed: @retries[0].failed)
+    retry = @retries.pop_front() else panic("it has one")
+    @send(fresh, retry.query)
   }
 }
 
@@ -180,7 +193,7 @@ fn Pool.ready_worker(edit self, role: Role) -> Int? {
   }
 }
 
-fn Pool.start(edit self, role: Role) -> Int {
+fn Pool.start(edit self, role: Role, replaces_failed: Int? = none) -> Int {
   claim every query: Query { @owed(query) == (old self).owed(query) }
 
   words = match role {
@@ -209,7 +222,7 @@ fn Pool.start(edit self, role: Role) -> Int {
     panic("keys are never reused")
   }
 
-  @workers[@last_key] = Worker { role, conversation: Conversation() }
+  @workers[@last_key] = Worker { role, conversation: Conversation(), replaces_failed }
   @last_key
 }
 
@@ -244,7 +257,20 @@ fn Pool.on_output(edit self, key: Int, take bytes: List<u8>) -> Paired? {
   if worker.conversation.complaint is not none { return none }  // It's being stopped already.
 
   paired = worker.conversation.hear(bytes)
-  if worker.conversation.complaint is not none { @dismiss(key) }
+  if paired is not none and worker.replaces_failed is some(earlier) {
+    count_failure(edit @failed_calculators, worker.role, earlier)
+  }
+
+  if worker.conversation.complaint is some(complaint) {
+    // This can't wait for the process to exit, since the run may end first.
+    if worker.conversation.job is none {
+      warn_between_questions(worker.role, complaint)
+      count_failure(edit @failed_calculators, worker.role, key)
+    }
+
+    @dismiss(key)
+  }
+
   paired
 }
 
@@ -275,8 +301,12 @@ fn Pool.on_exit(edit self, key: Int, status: exec.ExitStatus) -> Paired? {
 
   worker = @workers.swap_remove(key) else panic("a worker is kept until its process exits")
   complaint = worker.conversation.complaint else describe(status)
+  merely_quit = worker.conversation.complaint is none and status is :exited(0)
   job = worker.conversation.job else {
-    io.print_error("lastdigit: between questions, the {worker.role} {complaint}")
+    // If it spoke out of turn, `on_output` has dealt with that.
+    if worker.conversation.complaint is not none { return none }
+    warn_between_questions(worker.role, complaint)
+    if not merely_quit { count_failure(edit @failed_calculators, worker.role, key) }
     return none
   }
 
@@ -287,8 +317,16 @@ fn Pool.on_exit(edit self, key: Int, status: exec.ExitStatus) -> Paired? {
   }
 
   io.print_error("{warning} (asking a fresh copy)")
-  @retries.push_back(job.query())
+  @retries.push_back(Retry { query: job.query(), failed: if merely_quit { none } else { key } })
   none
+}
+
+fn count_failure(edit failed_calculators: Set<Int>, role: Role, key: Int) {
+  if role is :calculator { _ = failed_calculators.add(key) }
+}
+
+fn warn_between_questions(role: Role, complaint: Str) {
+  io.print_error("lastdigit: between questions, the {role} {complaint}")
 }
 
 fn describe(status: exec.ExitStatus) -> Text {

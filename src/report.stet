@@ -13,6 +13,7 @@ const max_column_width = 80
 // Lists the `top` worst errors, and every case that's undecided or unchecked.
 pub fn render(findings: Findings, rules: Rules, top: Size) -> Text {
   summary(findings)
+    + failures_line(findings.failures)
     + wrong_section(findings, rules.display, top)
     + undecided_section(findings, rules)
     + unchecked_section(findings)
@@ -33,6 +34,11 @@ fn summary(findings: Findings) -> Text {
   }
 
   line + "\n"
+}
+
+fn failures_line(failures: Size) -> Text {
+  if failures == 0 { return "" }
+  "The calculator also failed {failures.with_noun("time")}, and was replaced.\n"
 }
 
 fn wrong_section(findings: Findings, display: Display, top: Size) -> Text {

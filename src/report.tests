@@ -59,6 +59,18 @@ test "the exit code is 0 only if something was right and nothing is open" {
   expect findings.exit_code() == 1
 }
 
+test "the calculator's failures get the second line, and turn an exit code of 0 into 3" {
+  (count, times) = each((1, "1 time"), (2, "2 times"), (1200, "1,200 times"))
+  var findings = Findings()
+  findings.check("4", "2", "2", "2")
+  findings.record_failures(count)
+  expect findings.exit_code() == 3
+  findings.check("9", "2", "3", "3")
+  expect findings.exit_code() == 1
+  expect render(findings, rules, 20).lines()[1..3]
+    == ["The calculator also failed {times}, and was replaced.", ""]
+}
+
 test "the widest display is shown to its last digit" {
   wide = Rules { display: Display { digits: 10_000 }, max_precision: 10_000 }
   start = "1.{"0".repeat(9998)}"

@@ -104,12 +104,22 @@ def clean_exits_and_the_references_failures_do_not_count():
 
 
 def unruly_helpers_lose_no_reply():
-    for misdeed in ['echo "$tag 0"', "exit 0", "exec <&-", "printf 7"]:
+    for misdeed, is_failure in [
+            ('echo "$tag 0"', True), ("exit 0", False), ("exec <&-", False), ("printf 7", True)]:
         calculator = f"""while read -r tag x; do
             echo "$tag $x"
             if [ $((x % 7)) = 0 ]; then {misdeed}; fi
         done"""
-        expect(start(calculator, 300), 0, all_right(300))
+        process = start(calculator, 300, stderr=subprocess.PIPE)
+        output, warnings = process.communicate(timeout=120)
+        expected = (0, all_right(300))
+        if is_failure:
+            # There are 42 misdeeds, but each of the 4 copies may end the run with one unnoticed.
+            count = warnings.count("lastdigit: ")
+            assert 38 <= count <= 42, warnings
+            line = f"The calculator also failed {count} times, and was replaced.\n"
+            expected = (3, all_right(300) + line)
+        assert (process.returncode, output) == expected, (misdeed, process.returncode, output)
 
 
 def no_process_outlives_the_run(sign):
