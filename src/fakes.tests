@@ -1,4 +1,4 @@
-// Stand-ins for the helpers, which run on a simulated machine. They all work out 1 / x.
+// Stand-ins for the helpers, which run on a simulated machine. Most of them work out 1 / x.
 import big { Integer }
 import io
 import tasks
@@ -53,6 +53,8 @@ fn reply(name: Str, question: [Str]) -> Text {
 
   // Some inputs take longer than others, so replies from different copies overtake each other.
   _ = tasks.sleep(Duration.from_ms(question[0].bytes.sum(byte => Int(byte)) * 37 % 50))
+  if name == "nines" { return "9" }
+  if name == "identity" { return "{x} {x}" }
   if x.is_zero() { return "error" }
   match name {
     "ref" | "loose" => {

@@ -167,6 +167,31 @@ test "generated inputs follow the listed ones" with scenarios {
   })
 }
 
+test "a search skips a listed value, and that doesn't use up --count" with scenarios {
+  stdout = """
+    3 inputs: 0 right, 3 wrong, 0 undecided, 0 unchecked
+
+    Wrong, by units in the last place (the worst 3 of 3)
+    units  input  shown  correct
+        3  6.0    9      6
+        2  7      9      7
+        1  8      9      8
+
+    """
+  with_tool(() => {
+    expect run_command("-c nines -r identity --digits 1 --from 6 --to 8 -n 2 -", input: "60e-1\n")
+      == CommandResult { exit_code: 1, stdout }
+  })
+}
+
+test "listed inputs may repeat, and rule out only their exact values" with scenarios {
+  with_tool(() => {
+    command = "-c good -r ref --digits 1 --from 6 --to 8 -n 50 -"
+    expect run_command(command, input: "8\n8.0\n7.04\n")
+      == CommandResult { stdout: "5 inputs: 5 right, 0 wrong, 0 undecided, 0 unchecked\n" }
+  })
+}
+
 test "a listed input reaches both helpers and the report with every digit" with scenarios {
   input = "7.{"1234567890".repeat(12)}"
   with_tool(() => {
