@@ -66,6 +66,11 @@ pub fn Inputs.next(edit self) -> Number? {
     @search is some(later) and later.has_given(generated)
   }
 
+  // No generated input has the value of a listed one, or of any other that came before it.
+  claim if old @listed_taken >= @listed.size and result is some(generated) {
+    every other in @listed + old @given { other.value() != generated.value() }
+  }
+
   // The listed inputs come first, in order and with every digit.
   claim @listed == old @listed
   claim if (old @listed).get(old @listed_taken) is some(listed) {

@@ -7,3 +7,36 @@ test "listed inputs come first, as they are, and don't count toward the generate
   while inputs.next() is some(input) { given.push(input) }
   expect given == listed + [Number(10, -1), Number(90, -1)]
 }
+
+// The number `tenths` / 10, written with extra zeros. It's near the range that's searched below.
+data Spelling { tenths: Int, zeros: Int } where -12 <= tenths <= 112, 0 <= zeros <= 3
+
+fn Spelling.number(self) -> Number { Number(@tenths * 10.pow(@zeros), -1 - @zeros) }
+
+test "a search gives the values that aren't listed, however those are spelled" (
+  spellings: List<Spelling>,
+  count: u8,
+  seed: Int,
+) {
+  domain = Domain.between(Number(-1), Number(10), 1) else panic("the range isn't empty")
+  var unlisted = List<Number>()
+  for hundredths in -100..=1000 {
+    fits = hundredths.abs() < 10
+      or hundredths.abs() < 100 and hundredths % 10 == 0
+      or hundredths % 100 == 0
+    if fits and spellings.all(spelling => spelling.tenths * 10 != hundredths) {
+      unlisted.push(Number(hundredths, -2))
+    }
+  }
+
+  listed = spellings.map(spelling => spelling.number())
+  var inputs = Inputs(listed, Search(domain, seed), count), given = List<Number>()
+  while inputs.next() is some(input) { given.push(input) }
+  expect given.size == listed.size + min(Int(count), unlisted.size)
+  expect given[..listed.size] == listed
+  for input in given[listed.size..] {
+    found = unlisted.find_where(left => left.compare(input) == 0)
+    expect found is not none
+    if found is some(at) { _ = unlisted.remove(at) }
+  }
+}
