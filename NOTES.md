@@ -10,8 +10,6 @@
   is followed to the letter, so it's undecided. The report shows it beside both rounded bounds.
 - **Is it a failure to write part of a line and then exit with code 0?** Nothing is heard until its
   newline arrives, so that copy is taken to have merely exited, and isn't counted.
-- **Should a search skip the listed inputs?** It doesn't, so one input can be counted and ranked
-  twice, as 7 and as 7.000000000. The alternative is to treat listed values as already used.
 - **Should correctly rounded answers steer the search?** Any answer outside its bounds does, behind
   those that are wrong. So in a wide range, a lone weak spot gets about an eighth of the steered
   picks. Favoring it more would find more errors there, and fewer weak spots elsewhere.
@@ -25,7 +23,8 @@
 4. Every reply stays paired with the input that caused it, even if a helper crashes, hangs or
    talks out of turn.
 5. Every input that was tried is counted once in the report, and the worst errors come first.
-6. Generated inputs stay inside the range, fit the calculator's digits and never repeat.
+6. Generated inputs stay inside the range and fit the calculator's digits. None has the value of a
+   listed one, or of another generated one.
 7. No helper process outlives the run.
 8. A run in which a calculator's failure was counted never exits with 0, and no failure is counted
    twice.
@@ -52,6 +51,8 @@
 - A search begins with the range's ends, 0, 1 and -1. After that, about half of its picks are near
   the worst errors. A pick that's used or out of range is made again. It ends early if it has tried
   every input in the range.
+- A search skips each listed value, however it's spelled, and that doesn't use up `--count`. So 7,
+  7.0 and 70e-1 are one value, as are 0 and -0. A listed 7.04 doesn't rule out 7, even at one digit.
 - No generated digit is more than twice `--digits` places below the first digit of the end that's
   nearer to zero, or below the ones if that's lower. An end that is zero counts as 1. Nor is any
   below the place of 1e-99999.

@@ -53,6 +53,19 @@ pub fn Domain.admit(self, number: Number) -> Number? {
   if @low.compare(input) <= 0 and input.compare(@high) <= 0 { input } else { none }
 }
 
+// The input that has exactly this number's value, if there is one.
+pub fn Domain.find(self, number: Number) -> Number? {
+  claim every input: Number {
+    (result == input) == (@has(input) and input.value() == number.value())
+  } by {
+    if @has(input) { @keypad.keeps_what_fits(input) }
+    if result is some(found) { @has_one_spelling(input, found) }
+  }
+
+  input = try @admit(number)
+  if input.compare(number) == 0 { input } else { none }
+}
+
 // The next input above this one.
 pub fn Domain.after(self, input: Number) -> Number? {
   nudged = input.add(Number(1, @keypad.finest_place))

@@ -35,6 +35,17 @@ pub type Inputs {
   left_to_generate: Size,
   pub readonly given: ProofOnly<List<Number>> = proof_only([]),  // all that `next` has returned
 }
+  claim @given.size >= @listed_taken
+    and (@listed_taken >= @listed.size or @given.size == @listed_taken)
+  claim every at in 0..@listed_taken { @given.get(at) == @listed.get(at) }
+  // The search has no input left with the value of one that was given.
+  claim if @search is some(search) {
+    every input: Number {
+      if search.has_left(input) {
+        every earlier in @given { earlier.value() != input.value() }
+      }
+    }
+  }
   // A run has one search, which forgets no input.
   claim every method {
     if old @search is some(earlier) { @search is some(later) and later.continues(earlier) }
@@ -63,7 +74,7 @@ pub fn Inputs.next(edit self) -> Number? {
   }
 
   claim if old @listed_taken >= @listed.size and result is some(generated) {
-    @search is some(later) and later.has_given(generated)
+    @search is some(later) and later.has_used(generated)
   }
 
   // No generated input has the value of a listed one, or of any other that came before it.
@@ -79,14 +90,15 @@ pub fn Inputs.next(edit self) -> Number? {
       and @left_to_generate == old @left_to_generate
   }
 
-  input = try (@next_listed() else @next_generated())
-  @given = proof_only(@given + [input])
-  input
-}
+  input = if @listed.get(@listed_taken) is some(listed) {
+    if edit @search is some(search) { search.skip(listed) }
+    @listed_taken += 1
+    listed
+  } else {
+    try @next_generated()
+  }
 
-fn Inputs.next_listed(edit self) -> Number? {
-  input = try @listed.get(@listed_taken)
-  @listed_taken += 1
+  @given = proof_only(@given + [input])
   input
 }
 

@@ -19,17 +19,22 @@ data Lead { region: Number, input: Number, miss: Miss }
 pub type Search {
   domain: Domain,
   rng: Rng,
-  landmarks: List<Number>,  // Those that are left to try, last first.
-  leads: List<Lead> = [],   // worst first
-  used: Set<Number> = Set(),
-  sweep: Number?,  // Every input below this one is used. It's none once they all are.
+  landmarks: List<Number>,    // Those that are left to try, last first.
+  leads: List<Lead> = [],     // worst first
+  used: Set<Number> = Set(),  // returned or skipped
+  sweep: Number?,             // Every input below this one is used. It's none once they all are.
 }
   claim every input in @landmarks { @domain.has(input) }
   claim every input in @used { @domain.has(input) }
   claim if @sweep is some(input) { @domain.has(input) }
   claim every method { @continues(old self) }
 
-pub spec fn Search.has_given(self, input: Number) -> Bool { @used.has(input) }
+pub spec fn Search.has_used(self, input: Number) -> Bool { @used.has(input) }
+
+// Whether the search could still return this input.
+pub spec fn Search.has_left(self, input: Number) -> Bool {
+  @domain.has(input) and not @used.has(input)
+}
 
 pub spec fn Search.continues(self, earlier: Search) -> Bool {
   @domain == earlier.domain and every input in earlier.used { @used.has(input) }
@@ -57,9 +62,24 @@ pub fn Search.learn(edit self, input: Number, miss: Miss) {
   @leads.truncate(max_leads)
 }
 
-// Returns an input that it hasn't returned before, or none if there are no more.
+// Keeps the search from returning this number's value, however it's spelled.
+pub fn Search.skip(edit self, number: Number) {
+  claim every input: Number {
+    @has_left(input) == ((old self).has_left(input) and input.value() != number.value())
+  }
+
+  if @domain.find(number) is some(input) { _ = @used.add(input) }
+}
+
+// Returns an input that it hasn't returned or skipped, or none if there are no more.
 pub fn Search.next(edit self) -> Number? {
   claim if result is some(fresh) { @domain.has(fresh) and @used.has(fresh) }
+  claim every input: Number {
+    if result is some(fresh) and @has_left(input) { input.value() != fresh.value() }
+  } by {
+    if result is some(fresh) { @domain.has_one_spelling(input, fresh) }
+  }
+
   claim every earlier in old @used {
     if result is some(fresh) { earlier.value() != fresh.value() }
   } by {
