@@ -167,6 +167,22 @@ test "generated inputs follow the listed ones" with scenarios {
   })
 }
 
+test "a comment ends at a CR, and hides no input after it" with scenarios {
+  stdout = """
+    3 inputs: 1 right, 2 wrong, 0 undecided, 0 unchecked
+
+    Wrong, by units in the last place (the worst 2 of 2)
+    units  input  shown  correct
+        2  7      9      7
+        1  8      9      8
+
+    """
+  with_tool(() => {
+    expect run_command("-c nines -r identity --digits 1 -", input: "9 # nine\r8\r\n# seven\r\r7\n")
+      == CommandResult { exit_code: 1, stdout }
+  })
+}
+
 test "a search skips a listed value, and that doesn't use up --count" with scenarios {
   stdout = """
     3 inputs: 0 right, 3 wrong, 0 undecided, 0 unchecked
