@@ -40,3 +40,43 @@ test "a search gives the values that aren't listed, however those are spelled" (
     if found is some(at) { _ = unlisted.remove(at) }
   }
 }
+
+table Ending | text: Str {
+  cr         | "\r"
+  lf         | "\n"
+  cr_lf      | "\r\n"
+}
+
+type Content = nothing | number(i16) | junk
+data Line { content: Content, is_indented: Bool, comment: Text?, ending: Ending }
+
+test "every number outside a comment is read, or the first bad line is named" (
+  lines: List<Line>,
+  has_byte_order_mark: Bool,
+  has_last_ending: Bool,
+) {
+  var file: Text = if has_byte_order_mark { "\u{feff}" } else { "" }
+  for index, line in lines {
+    if line.is_indented { file.add(" \t") }
+    file.add(match line.content {
+      :nothing => ""
+      :number(value) => "{value}"
+      :junk => "1 2"
+    })
+
+    if line.comment is some(comment) {
+      file.add("# 5{comment.replace("\r", "").replace("\n", "")}")
+    }
+
+    // After a CR, an empty line can't end with LF alone, since the two would be one ending.
+    if file.ends_with("\r") and line.ending is :lf { file.add("\r") }
+    if has_last_ending or index < lines.size - 1 { file.add(line.ending.text) }
+  }
+
+  if lines.find_where(line => line.content is :junk) is some(index) {
+    expect parse_list(file) fails BadLine { line_number: index + 1 }
+  } else {
+    expect parse_list(file)
+      == lines.filter_map(line => if line.content is :number(value) { Number(value) } else { none })
+  }
+}
