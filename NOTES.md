@@ -28,6 +28,7 @@
 7. No helper process outlives the run.
 8. A run in which a calculator's failure was counted never exits with 0, and no failure is counted
    twice.
+9. Every number in a file of inputs, outside its comments, is checked, or the file is refused.
 
 ## Other rules
 - The reference is first asked for five digits more than the display's, and then for twice as many
@@ -41,13 +42,14 @@
 - A calculator's failure isn't counted if the fresh copy fails too, in any way, or hasn't answered
   when the run is cut short. `error` is an answer. Once the helpers' input is closed at the end,
   nothing that they do is counted.
-- A reply counts only once its newline arrives, and may have up to 65,536 bytes, including that.
+- A reply counts only once its LF arrives, and may have up to 65,536 bytes, including that.
 - At the end, helpers get a second to exit after their input closes, and another after SIGTERM.
 - If a helper can't be started partway through a run, what was found is reported, and the exit code
   is 2.
 - SIGINT, SIGTERM and SIGHUP print the report so far, and the program then ends by that signal.
-- In a file of inputs, lines end at LF or CR LF, blank ones are skipped and `#` begins a comment.
-  Its numbers are checked first, unrounded, even if they repeat, and don't count toward `--count`.
+- In a file of inputs, CR, LF and CR LF each end one line, also when a bad line's number is given.
+  Blank lines are skipped and `#` begins a comment. Its numbers are checked first, unrounded, even
+  if they repeat, and don't count toward `--count`.
 - A search begins with the range's ends, 0, 1 and -1. After that, about half of its picks are near
   the worst errors. A pick that's used or out of range is made again. It ends early if it has tried
   every input in the range.

@@ -100,8 +100,9 @@ only tested.
 
 **Inputs.** Listed inputs are taken first, in order and unrounded. Generated ones are in range, fit
 the digits, and never have the value of a listed input or of one another. A run that isn't cut short
-goes on until it's given no more inputs. Removing a file's comments, that a search ends early only
-when its range is spent, and that it closes in on weak spots and keeps trying them, are only tested.
+goes on until it's given no more inputs. Splitting a file into lines, removing its comments, that a
+search ends early only when its range is spent, and that it closes in on weak spots and keeps trying
+them, are only tested.
 
 **Processes.** While replies are being read, a helper is told to stop only once it's marked as
 failed, and no reply is accepted from one with that mark. The rest is only tested: time limits,

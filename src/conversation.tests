@@ -24,6 +24,12 @@ test "a reply counts only when its line is whole, wherever it's cut" {
   expect conversation.is_ready() and not conversation.is_first_question()
 }
 
+test "a CR alone doesn't end a reply" {
+  var conversation = asked()
+  expect conversation.hear("41 1.414\r".bytes) is none and conversation.awaits_reply()
+  expect conversation.hear("41 9\n".bytes) is none and conversation.complaint is not none
+}
+
 test "a second reply doesn't replace the first" {
   var conversation = asked()
   expect conversation.hear("41 1.414\n41 9\n".bytes) == answered(3, "1.414")

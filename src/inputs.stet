@@ -7,15 +7,28 @@ pub data BadLine { line_number: Int }
 
 fn without_comment(line: Str) -> Str { line.cut('#').0.trim() }
 
+// CR, LF and CR LF each end one line.
+fn with_lf_endings(text: Str) -> Text {
+  claim not result.bytes.has('\r')
+
+  text.replace("\r\n", "\n").replace("\r", "\n")
+}
+
 // Reads one number from each line, apart from blank lines and comments.
 pub fn parse_list(text: Str) -> List<Number> {
   claim if succeeds {
-    result == text.lines().filter_map(line => Number.parse(without_comment(line)))
-      and result.size == text.lines().count(line => not without_comment(line).is_empty())
+    lines = with_lf_endings(text).lines()
+    result == lines.filter_map(line => Number.parse(without_comment(line)))
+      and result.size == lines.count(line => not without_comment(line).is_empty())
   }
 
   var numbers = List<Number>()
-  for index, line in text.lines() {
+  plain = with_lf_endings(text)
+  lines = plain.lines()
+  for index, line in lines {
+    invariant numbers == lines[..index].filter_map(done => Number.parse(without_comment(done)))
+    invariant numbers.size == lines[..index].count(done => not without_comment(done).is_empty())
+
     written = without_comment(line)
     if written.is_empty() { continue }
     numbers.push(Number.parse(written) else fail BadLine { line_number: index + 1 })
