@@ -104,9 +104,14 @@ goes on until it's given no more inputs. Splitting a file into lines, removing i
 search ends early only when its range is spent, and that it closes in on weak spots and keeps trying
 them, are only tested.
 
+**Time limits.** A question that's sent gets a deadline of its own, a whole time limit away. The
+limit that's chosen for a wait never passes the nearest deadline. After the wait, just the questions
+that have reached theirs are given up on. Keeping to that limit, measuring the time, and that a
+deadline stays put, are only tested.
+
 **Processes.** While replies are being read, a helper is told to stop only once it's marked as
-failed, and no reply is accepted from one with that mark. The rest is only tested: time limits,
-replacing helpers that fail, signals, and leaving none running. test/processes.py tries real ones.
+failed, and no reply is accepted from one with that mark. The rest is only tested: replacing helpers
+that fail, signals, and leaving none running. test/processes.py tries real ones.
 
 **Checked at run time.** Nothing can check that the reference's bounds really contain the true
 value. Each reply is checked for bounds that are reversed, or that miss its earlier ones.

@@ -130,3 +130,21 @@ fn commit(fault: Fault, tag: Str) {
 
   fail Exit { code: 0 }
 }
+
+// Plays "calc" or "ref" for y = x, where each input is an index in `delays`. Only the helper that's
+// named `slow` takes that long.
+pub fn dawdle(name: Str, slow: Str, delays: [Duration]) -> u8 {
+  io.each_stdin_line(line => {
+    text = line.utf8_lossy()
+    [tag, x, ..] = text.words().list() else panic("a question has a tag and an input")
+    if name == slow {
+      _ = tasks.sleep(delays[x.to_int() else panic("an input is an index")])
+    }
+
+    io.write_stdout(if name == "ref" { "{tag} {x} {x}\n" } else { "{tag} {x}\n" })
+  }) catch _ {
+    return 9
+  }
+
+  0
+}

@@ -251,6 +251,49 @@ test "by default, a reply may take 10s, and doubt lasts up to 1,000 digits" with
   })
 }
 
+type Pace = quick | slow | just_in_time | just_late | very_late
+type Paces = List<Pace> where 3 <= it.size <= 8
+type FewCopies = Int where 1 <= it <= 4
+
+table delay_of(pace: Pace) -> Duration {
+  :quick        => 0.3s
+  :slow         => 1.7s
+  :just_in_time => 2.95s
+  :just_late    => 3.05s
+  :very_late    => 4s
+}
+
+test "each question has its own time limit, whatever the other copies are doing" (
+  paces: Paces,
+  copies: FewCopies,
+) with scenarios {
+  (slow, role) = each(("calc", "calculator"), ("ref", "reference"))
+  delays = paces.map(pace => delay_of(pace))
+  inputs = List.filled_by(paces.size, index => index)
+  late = inputs.filter(input => delays[input] > 3s)
+  var report = "{inputs.size} inputs: {inputs.size - late.size} right, 0 wrong, 0 undecided, {late.size} unchecked\n"
+  if not late.is_empty() { report.add("\nUnchecked\ninput  reason\n") }
+  for input in late {
+    report.add("{input}      the {role} didn't reply within 3s\n")
+  }
+
+  scenarios.run(
+    main,
+    autostart: false,
+    other_programs: name => fakes.dawdle(name, slow, delays),
+    scene: () => {
+      file = inputs.map(input => "{input}").join("\n")
+      result = run_command("-c calc -r ref -j {copies} --timeout 3s -", input: file)
+      expect result.stdout == report
+
+      // A fresh copy would hide from the report that a reference was stopped too soon.
+      for input in inputs {
+        expect result.stderr.contains(" at {input},") == late.has(input)
+      }
+    },
+  )
+}
+
 test "a command is split as a shell would, and started only when it's needed" with scenarios {
   with_tool(() => {
     _ = run_command(`-c 'crashing a "b c" $HOME ; *' -r ref -`, input: "7")

@@ -101,6 +101,13 @@ pub fn Pool.wait(edit self) -> List<Paired> {
   claim never uses Children.set_time_limit
   claim before Children<Int>.add(_, _, _, time_limit, _) { time_limit == forever }
 
+  // No question is left open past its deadline.
+  claim if succeeds {
+    every _, worker in @workers {
+      if worker.conversation.awaits_reply() { @time_waited < worker.deadline }
+    }
+  }
+
   // Starting a process can fail, so that's all done before any reply is taken.
   @hand_out_retries()
   for role in Role.all { @hand_out(role) }
@@ -146,6 +153,14 @@ fn Pool.wait_for_events(edit self) {
     if worker.conversation.awaits_reply() {
       patience = min(patience, worker.deadline - @time_waited)
     }
+  }
+
+  @wait_up_to(patience)
+}
+
+fn Pool.wait_up_to(edit self, patience: Duration) {
+  proved require every _, worker in @workers {
+    if worker.conversation.awaits_reply() { patience <= worker.deadline - @time_waited }
   }
 
   began = Clock.monotonic()
@@ -237,6 +252,12 @@ fn Pool.send(edit self, key: Int, query: Query) {
     and job.request.tag == @last_tag
     and any Children<Int>.send(_, to, sent) returned _ { to == key and sent == job.request.line() }
 
+  // It gets the whole time limit, and no other question's deadline moves.
+  claim @workers.get(key) is some(asked) and asked.deadline == @time_waited + @helpers.timeout
+  claim every other, worker in old @workers {
+    other == key or @workers.get(other)?.deadline == worker.deadline
+  }
+
   @last_tag += 1
   edit worker = @workers.get(key) else panic("the caller found this worker")
   request = Request { tag: @last_tag, question: query.question }
@@ -277,7 +298,24 @@ fn Pool.on_output(edit self, key: Int, take bytes: List<u8>) -> Paired? {
 fn Pool.dismiss_overdue(edit self) {
   claim every query: Query { @owed(query) == (old self).owed(query) }
 
-  for key in @workers.keys() {
+  // It gives up on every question that has reached its own deadline, and on no other.
+  claim every key, earlier in old @workers {
+    @workers.get(key) is some(later)
+      and later.conversation.awaits_reply()
+        == (earlier.conversation.awaits_reply() and @time_waited < earlier.deadline)
+  }
+
+  keys = @workers.keys()
+  for at, key in keys {
+    invariant every other: Int { @workers.has(other) == (old @workers).has(other) }
+    invariant every other, earlier in old @workers {
+      @workers.get(other) is some(later)
+        and later.deadline == earlier.deadline
+        and later.conversation.awaits_reply()
+          == (earlier.conversation.awaits_reply()
+            and (@time_waited < earlier.deadline or not keys[..at].has(other)))
+    }
+
     edit worker = @workers.get(key) else panic("a worker is kept until its process exits")
     if worker.conversation.awaits_reply() and worker.deadline <= @time_waited {
       worker.conversation.give_up("didn't reply within {@helpers.timeout}")

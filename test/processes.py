@@ -156,6 +156,20 @@ def a_suspended_run_blames_no_helper():
     expect(process, 0, all_right(2))
 
 
+def a_busy_copy_does_not_extend_anothers_time_limit():
+    calculator = """while read -r tag x; do
+        case $x in 1) sleep 4;; *) sleep 2;; esac
+        echo "$tag $x"
+    done"""
+    expect(start(calculator, 3, "-j", "2", "--timeout", "3s"), 3, """\
+3 inputs: 2 right, 0 wrong, 0 undecided, 1 unchecked
+
+Unchecked
+input  reason
+1      the calculator didn't reply within 3s
+""")
+
+
 def the_most_copies_share_a_long_run():
     expect(start("exec cat", 50_000, "-j", "128", "--timeout", "60s"), 0, all_right(50_000))
 
@@ -192,6 +206,7 @@ unruly_helpers_lose_no_reply()
 for ending in [None, signal.SIGINT, signal.SIGTERM, signal.SIGHUP, signal.SIGKILL]:
     no_process_outlives_the_run(ending)
 a_suspended_run_blames_no_helper()
+a_busy_copy_does_not_extend_anothers_time_limit()
 the_most_copies_share_a_long_run()
 a_long_report_lists_every_open_case()
 a_helper_may_write_to_standard_error()
