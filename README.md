@@ -99,10 +99,11 @@ so none is counted twice. Which copies go in that set, the other codes, and endi
 only tested.
 
 **Inputs.** Listed inputs are taken first, in order and unrounded. Generated ones are in range, fit
-the digits, and never have the value of a listed input or of one another. A run that isn't cut short
-goes on until it's given no more inputs. Splitting a file into lines, removing its comments, that a
-search ends early only when its range is spent, and that it closes in on weak spots and keeps trying
-them, are only tested.
+the digits, and never have the value of a listed input or of one another. A search gives fewer than
+`--count` only once every value in its range has been listed or generated, down to the finest place
+that it uses. A run that isn't cut short goes on until it's given no more inputs. Splitting a file
+into lines, removing its comments, choosing that finest place, and that a search closes in on weak
+spots and keeps trying them, are only tested.
 
 **Time limits.** A question that's sent gets a deadline of its own, a whole time limit away. The
 limit that's chosen for a wait never passes the nearest deadline. After the wait, just the questions

@@ -2,7 +2,7 @@
 import big { Integer }
 import random { Rng }
 import ./display { Digits, Display }
-import ./number { Number, digit_count, lowest_place, max_written_exponent }
+import ./number { Number, digit_count, lowest_place, max_written_exponent, unit }
 
 pub type Domain { pub readonly low: Number, pub readonly high: Number, keypad: Display }
   claim @has(@low)
@@ -28,6 +28,19 @@ pub proof fn Domain.has_one_spelling(self, a: Number, b: Number) {
   a.coefficient.equals_by_value(b.coefficient)
 }
 
+proof fn Domain.has_no_finer_step(self, below: Number, above: Number) {
+  require @has(below), @has(above), below.value() < above.value()
+  claim below.value() + unit(@keypad.finest_place) <= above.value()
+
+  finest = @keypad.finest_place
+  whole_steps_apart(below.steps_of(finest), above.steps_of(finest), unit(finest))
+}
+
+proof fn whole_steps_apart(fewer: Int, more: Int, step: Int) {
+  require step > 0, fewer * step < more * step
+  claim fewer * step + step <= more * step
+}
+
 // Returns none if no number from `from` to `to` fits in that many digits.
 pub fn Domain.between(from: Number, to: Number, digits: Digits) -> Domain? {
   claim if result is some(domain) {
@@ -36,12 +49,34 @@ pub fn Domain.between(from: Number, to: Number, digits: Digits) -> Domain? {
       and domain.digits() == digits
   }
 
+  // No number from `from` to `to` that the keypad could show is left out.
+  claim every input: Number {
+    if result is some(domain)
+        and from.value() <= input.value() <= to.value()
+        and input.exponent == domain.keypad.place_for(input.value()) {
+      domain.has(input)
+    }
+  }
+
   // Without a finest place, there would be no end of ever smaller inputs next to zero.
   smallest = min(0, min(from.first_place(), to.first_place()))
   finest_place = max(smallest - 2 * digits, -max_written_exponent)
   keypad = Display { digits, finest_place }
   low = Display { ..keypad, rounding: :ceiling }.show(from)
   high = Display { ..keypad, rounding: :floor }.show(to)
+  prove every input: Number {
+    if from.value() <= input.value() <= to.value()
+        and input.exponent == keypad.place_for(input.value()) {
+      low.value() <= input.value() <= high.value()
+    }
+  } by {
+    if from.value() <= input.value() <= to.value()
+        and input.exponent == keypad.place_for(input.value()) {
+      Display { ..keypad, rounding: :ceiling }.never_passes(from.value(), input)
+      Display { ..keypad, rounding: :floor }.never_passes(to.value(), input)
+    }
+  }
+
   if low.compare(high) <= 0 { Domain { low, high, keypad } } else { none }
 }
 
@@ -68,6 +103,23 @@ pub fn Domain.find(self, number: Number) -> Number? {
 
 // The next input above this one.
 pub fn Domain.after(self, input: Number) -> Number? {
+  // It passes over no input.
+  claim every above: Number {
+    if @has(input) and @has(above) and input.value() < above.value() {
+      result is some(next) and next.value() <= above.value()
+    }
+  } by {
+    if @has(input) and @has(above) and input.value() < above.value() {
+      @has_no_finer_step(input, above)
+      upward = Display { ..@keypad, rounding: :ceiling }
+      nudged_value = input.value() + unit(@keypad.finest_place)
+      upward.never_passes(nudged_value, input)
+      upward.never_passes(nudged_value, above)
+      @keypad.never_passes(upward.displayed(nudged_value), input)
+      @keypad.never_passes(upward.displayed(nudged_value), above)
+    }
+  }
+
   nudged = input.add(Number(1, @keypad.finest_place))
   @admit(Display { ..@keypad, rounding: :ceiling }.round(nudged))
 }

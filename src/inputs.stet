@@ -51,12 +51,11 @@ pub type Inputs {
   claim @given.size >= @listed_taken
     and (@listed_taken >= @listed.size or @given.size == @listed_taken)
   claim every at in 0..@listed_taken { @given.get(at) == @listed.get(at) }
-  // The search has no input left with the value of one that was given.
+  // The search has an input left just if its value hasn't been given.
   claim if @search is some(search) {
     every input: Number {
-      if search.has_left(input) {
-        every earlier in @given { earlier.value() != input.value() }
-      }
+      search.has_left(input)
+        == (search.covers(input) and every earlier in @given { earlier.value() != input.value() })
     }
   }
   // A run has one search, which forgets no input.
@@ -65,6 +64,11 @@ pub type Inputs {
   }
 
 pub fn Inputs.new(take listed: List<Number>, take search: Search?, count: Size) -> Inputs {
+  proved require if search is some(fresh) {
+    every input: Number { not fresh.has_used(input) }
+  }
+
+  claim identical(result.search, old search)
   claim result.listed == old listed
     and result.listed_taken == 0
     and result.left_to_generate == count
@@ -90,6 +94,15 @@ pub fn Inputs.next(edit self) -> Number? {
     @search is some(later) and later.has_used(generated)
   }
 
+  // It gives fewer only once every value in the search's range has been given.
+  claim if result is none and old @left_to_generate > 0 and @search is some(spent) {
+    every input: Number {
+      if spent.covers(input) {
+        any earlier in @given { earlier.value() == input.value() }
+      }
+    }
+  }
+
   // No generated input has the value of a listed one, or of any other that came before it.
   claim if old @listed_taken >= @listed.size and result is some(generated) {
     every other in @listed + old @given { other.value() != generated.value() }
@@ -108,17 +121,14 @@ pub fn Inputs.next(edit self) -> Number? {
     @listed_taken += 1
     listed
   } else {
-    try @next_generated()
+    if @left_to_generate == 0 { return none }
+    @left_to_generate -= 1
+    edit search = @search else return none
+    try search.next()
   }
 
   @given = proof_only(@given + [input])
   input
-}
-
-fn Inputs.next_generated(edit self) -> Number? {
-  if @left_to_generate == 0 { return none }
-  @left_to_generate -= 1
-  if edit @search is some(search) { search.next() } else { none }
 }
 
 pub fn Inputs.learn(edit self, input: Number, miss: Miss) {

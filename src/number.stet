@@ -25,6 +25,17 @@ pub spec fn unit(place: Int) -> Int {
 // The exact value, in units of the lowest place.
 pub spec fn Number.value(self) -> Int { @coefficient.value() * unit(@exponent) }
 
+// The value as a count of units of `place`.
+pub spec fn Number.steps_of(self, place: Place) -> Int {
+  claim if place <= @exponent { result * unit(place) == @value() } by {
+    if place <= @exponent {
+      big.exponents_add(10, @exponent - place, place - lowest_place)
+    }
+  }
+
+  @coefficient.value() * power(10, max(@exponent - place, 0))
+}
+
 // How many decimal digits a whole number has, apart from its sign.
 pub spec fn digit_count(whole: Int) -> Int {
   decreases whole.abs()

@@ -27,7 +27,14 @@ pub type Search {
   claim every input in @landmarks { @domain.has(input) }
   claim every input in @used { @domain.has(input) }
   claim if @sweep is some(input) { @domain.has(input) }
+  claim every input: Number {
+    if @domain.has(input) and not @used.has(input) {
+      @sweep is some(least) and least.value() <= input.value()
+    }
+  }
   claim every method { @continues(old self) }
+
+pub spec fn Search.covers(self, input: Number) -> Bool { @domain.has(input) }
 
 pub spec fn Search.has_used(self, input: Number) -> Bool { @used.has(input) }
 
@@ -41,6 +48,8 @@ pub spec fn Search.continues(self, earlier: Search) -> Bool {
 }
 
 pub fn Search.new(take domain: Domain, seed: Int) -> Search {
+  claim every input: Number { result.has_left(input) == (old domain).has(input) }
+
   // Routines tend to change their method, or lose their digits, at these.
   landmarks = [Number(-1), Number(1), Number(0), domain.high, domain.low].filter_map(
     number => domain.admit(number)
@@ -50,6 +59,8 @@ pub fn Search.new(take domain: Domain, seed: Int) -> Search {
 
 // Notes how far off the calculator was at an input.
 pub fn Search.learn(edit self, input: Number, miss: Miss) {
+  claim identical(@used, old @used)
+
   if miss.drift.is_zero() or @domain.admit(input) is none { return }
   region = regions.show(input)
   if @leads.find_where(lead => lead.region == region) is some(rival) {
@@ -84,6 +95,15 @@ pub fn Search.next(edit self) -> Number? {
     if result is some(fresh) { earlier.value() != fresh.value() }
   } by {
     if result is some(fresh) { @domain.has_one_spelling(earlier, fresh) }
+  }
+
+  // It uses up only the input that it returns, and ends only when there's none left.
+  claim every input: Number {
+    @used.has(input) == ((old @used).has(input) or result == input)
+  }
+
+  claim if result is none {
+    every input: Number { not @has_left(input) }
   }
 
   while @landmarks.pop() is some(input) {

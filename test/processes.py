@@ -174,6 +174,11 @@ def the_most_copies_share_a_long_run():
     expect(start("exec cat", 50_000, "-j", "128", "--timeout", "60s"), 0, all_right(50_000))
 
 
+def a_long_search_spends_its_whole_range():
+    options = "--digits 4 --from 1 --to 9.999 -n 20000".split()
+    expect(start("exec cat", 0, *options), 0, all_right(9000))
+
+
 def a_long_report_lists_every_open_case():
     reference = """while read -r tag x digits; do
         if [ $((x % 2)) = 0 ]; then echo "$tag error"; else echo "$tag 0 $x"; fi
@@ -208,6 +213,7 @@ for ending in [None, signal.SIGINT, signal.SIGTERM, signal.SIGHUP, signal.SIGKIL
 a_suspended_run_blames_no_helper()
 a_busy_copy_does_not_extend_anothers_time_limit()
 the_most_copies_share_a_long_run()
+a_long_search_spends_its_whole_range()
 a_long_report_lists_every_open_case()
 a_helper_may_write_to_standard_error()
 a_lost_report_is_a_failure()

@@ -29,6 +29,16 @@ pub proof fn Display.keeps_what_fits(self, number: Number) {
   rounding_is_unique(number.coefficient.value(), number.value(), unit(number.exponent), @rounding)
 }
 
+// Rounding never carries a value across a number that fits the display.
+pub proof fn Display.never_passes(self, value: Int, fence: Number) {
+  require fence.exponent == @place_for(fence.value())
+  claim if value <= fence.value() { @displayed(value) <= fence.value() }
+  claim if value >= fence.value() { @displayed(value) >= fence.value() }
+
+  @keeps_what_fits(fence)
+  @keeps_order(min(value, fence.value()), max(value, fence.value()))
+}
+
 proof fn Display.rounds_once(self, value: Int) {
   claim @displayed(@displayed(value)) == @displayed(value)
 
