@@ -3,16 +3,8 @@
 ## Open questions
 - **Should a display have a range of exponents?** The spec gives none. So a result that underflows
   to 0 is called wrong, unless `--places` hides it, and an overflow `error` is listed as unchecked.
-- **Whose last place is the unit,** when the shown and correct answers differ in magnitude? It's
-  the correct answer's, and the count is rounded up, so 9.97 for 10.0 is 1 unit. A correct zero has
-  the last place of 0.000000000, at ten digits.
-- **What if the answer is plainly wrong, but the bounds still round differently?** The spec's rule
-  is followed to the letter, so it's undecided. The report shows it beside both rounded bounds.
 - **Is it a failure to write part of a line and then exit with code 0?** Nothing is heard until its
   newline arrives, so that copy is taken to have merely exited, and isn't counted.
-- **Should correctly rounded answers steer the search?** Any answer outside its bounds does, behind
-  those that are wrong. So in a wide range, a lone weak spot gets about an eighth of the steered
-  picks. Favoring it more would find more errors there, and fewer weak spots elsewhere.
 
 ## Rules that must always hold
 1. A result is called wrong only when both reference bounds round to the same answer, and the
@@ -33,6 +25,10 @@
 ## Other rules
 - The reference is first asked for five digits more than the display's, and then for twice as many
   each time. The last question is at exactly `--max-digits`.
+- An error's unit is the correct answer's last place, and the count is rounded up, so 9.97 for 10.0
+  is 1 unit. A correct zero has the last place of 0.000000000, at ten digits.
+- A plainly bad answer stays undecided while its bounds round differently. The report shows it
+  beside both rounded bounds.
 - A helper's command is split into words by a shell's quoting rules, but no shell runs it.
 - Helpers start when they're first needed, and that time counts toward the first `--timeout`. A
   helper with no open question has no time limit, and time that this program spends on other work
@@ -53,6 +49,8 @@
 - A search begins with the range's ends, 0, 1 and -1. After that, about half of its picks are near
   the worst errors. A pick that's used or out of range is made again. It ends early if it has tried
   every input in the range.
+- A correctly rounded answer that's outside its bounds still steers the search, behind those that
+  are wrong.
 - A search skips each listed value, however it's spelled, and that doesn't use up `--count`. So 7,
   7.0 and 70e-1 are one value, as are 0 and -0. A listed 7.04 doesn't rule out 7, even at one digit.
 - No generated digit is more than twice `--digits` places below the first digit of the end that's
