@@ -113,7 +113,6 @@ pub fn Domain.after(self, input: Number) -> Number? {
       @has_no_finer_step(input, above)
       upward = Display { ..@keypad, rounding: :ceiling }
       nudged_value = input.value() + unit(@keypad.finest_place)
-      upward.never_passes(nudged_value, input)
       upward.never_passes(nudged_value, above)
       @keypad.never_passes(upward.displayed(nudged_value), input)
       @keypad.never_passes(upward.displayed(nudged_value), above)

@@ -93,8 +93,6 @@ pub fn Search.next(edit self) -> Number? {
 
   claim every earlier in old @used {
     if result is some(fresh) { earlier.value() != fresh.value() }
-  } by {
-    if result is some(fresh) { @domain.has_one_spelling(earlier, fresh) }
   }
 
   // It uses up only the input that it returns, and ends only when there's none left.

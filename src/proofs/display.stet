@@ -25,8 +25,6 @@ pub proof fn Display.keeps_order(self, low: Int, high: Int) {
 pub proof fn Display.keeps_what_fits(self, number: Number) {
   require number.exponent == @place_for(number.value())
   claim @displayed(number.value()) == number.value()
-
-  rounding_is_unique(number.coefficient.value(), number.value(), unit(number.exponent), @rounding)
 }
 
 // Rounding never carries a value across a number that fits the display.
