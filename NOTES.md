@@ -47,8 +47,8 @@
   Blank lines are skipped and `#` begins a comment. Its numbers are checked first, unrounded, even
   if they repeat, and don't count toward `--count`.
 - A search begins with the range's ends, 0, 1 and -1. After that, about half of its picks are near
-  the worst errors. A pick that's used or out of range is made again. It ends early if it has tried
-  every input in the range.
+  the worst errors. A pick that's used or out of range is made again. It ends early only if every
+  input in the range has been tried.
 - A correctly rounded answer that's outside its bounds still steers the search, behind those that
   are wrong.
 - A search skips each listed value, however it's spelled, and that doesn't use up `--count`. So 7,
@@ -58,4 +58,5 @@
   below the place of 1e-99999.
 - In the report, a number of over 80 characters sticks out of its column, and doesn't widen it.
 - With helpers that always answer alike, the same options give the same report, whatever `--copies`
-  is. Tags depend on timing, so the exception is a bad reply with a tag in the part that's quoted.
+  is. The exceptions depend on timing: the count of the calculator's failures, with the exit code
+  that follows from it, and a bad reply with a tag in the part that's quoted.

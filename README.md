@@ -58,7 +58,7 @@ If the calculator crashes, is late, sends a bad reply or talks out of turn, and 
 answers the question or none was open, that failure is counted. The input keeps the fresh copy's
 verdict, but the run doesn't pass, and the report's second line is like `The calculator also failed
 2 times, and was replaced.` The count may depend on timing and on `--copies`. A copy that merely
-exits with code 0 isn't counted, and nor is a reference's failure or stopping the helpers at the end.
+exits with code 0 isn't counted, nor is a reference's failure, or stopping the helpers at the end.
 
 ## What's proved, and what's only tested
 The proofs cover calls that return, so they don't rule out a panic or a hang. That the command

@@ -48,6 +48,7 @@ pub type Inputs {
   left_to_generate: Size,
   pub readonly given: ProofOnly<List<Number>> = proof_only([]),  // all that `next` has returned
 }
+  // What has been given begins with the listed inputs.
   claim @given.size >= @listed_taken
     and (@listed_taken >= @listed.size or @given.size == @listed_taken)
   claim every at in 0..@listed_taken { @given.get(at) == @listed.get(at) }
