@@ -1,22 +1,26 @@
 # Notes
 
 ## Open questions
-- **Should a display have a range of exponents?** The spec gives none. So a result that underflows
-  to 0 is called wrong, unless `--places` hides it, and an overflow `error` is listed as unchecked.
-- **Is it a failure to write part of a line and then exit with code 0?** Nothing is heard until its
-  newline arrives, so that copy is taken to have merely exited, and isn't counted.
+- **Is a correct zero on either side of underflow?** It doesn't underflow, but it's displayed as if
+  it did. The search takes it for neither side, so that it looks for where nonzero answers begin.
+- **What should a reference send beyond e±99,999 when the display reaches that far?** No reply is
+  sure to overflow at `--max-exponent 99999`, or can underflow at `--min-exponent -99999`. README.md
+  advises replies that leave such inputs without a verdict.
 
 ## Rules that must always hold
-1. A result is called wrong only when both reference bounds round to the same answer, and the
-   calculator shows a different one. It's called right only when they both round to what it shows.
+1. A result is called wrong only when both reference bounds display alike, and the calculator shows
+   something else. It's called right only when they both display what it shows. Either verdict holds
+   for every value between the bounds, overflow and underflow included.
 2. No digit is lost or invented: numbers are read, rounded, compared and printed as exact decimals.
-3. More digits are asked for only while the bounds round differently, and never beyond the limit.
-   A case that's still in doubt at the limit is listed as undecided.
+3. More digits are asked for only while the bounds display differently or overflow with opposite
+   signs, and never beyond the limit. A case that's still in doubt there is listed as undecided.
 4. Every reply stays paired with the input that caused it, even if a helper crashes, hangs or
    talks out of turn.
-5. Every input that was tried is counted once in the report, and the worst errors come first.
-6. Generated inputs stay inside the range and fit the calculator's digits. None has the value of a
-   listed one, or of another generated one.
+5. Every input that was tried is counted once in the report, and the worst errors come first. Every
+   wrong result belongs to exactly one of the two tables.
+6. Generated inputs stay inside the range and can be keyed in: they fit the calculator's digits, and
+   are zero or within its exponents. None has the value of a listed one, or of another generated
+   one. A search ends early only when no such input is left.
 7. No helper process outlives the run.
 8. A run in which a calculator's failure was counted never exits with 0, and no failure is counted
    twice.
@@ -27,6 +31,11 @@
   each time. The last question is at exactly `--max-digits`.
 - An error's unit is the correct answer's last place, and the count is rounded up, so 9.97 for 10.0
   is 1 unit. A correct zero has the last place of 0.000000000, at ten digits.
+- Units are counted between displayed numbers, after any underflow or overflow to the largest. Ties
+  go by the answer and the bounds as they were sent.
+- A calculator's `error` has no sign, so an answer that overflows to `error` is right even if the
+  bounds overflow with the other sign.
+- A number that `--places` rounds to zero hasn't underflowed, so it isn't out of range.
 - A plainly bad answer stays undecided while its bounds round differently. The report shows it
   beside both rounded bounds.
 - A helper's command is split into words by a shell's quoting rules, but no shell runs it.
@@ -38,6 +47,8 @@
 - A calculator's failure isn't counted if the fresh copy fails too, in any way, or hasn't answered
   when the run is cut short. `error` is an answer. Once the helpers' input is closed at the end,
   nothing that they do is counted.
+- A calculator's crash by a signal is a failure, between questions too. Writing part of a line and
+  then exiting with code 0 isn't counted.
 - A reply counts only once its LF arrives, and may have up to 65,536 bytes, including that.
 - At the end, helpers get a second to exit after their input closes, and another after SIGTERM.
 - If a helper can't be started partway through a run, what was found is reported, and the exit code
@@ -51,11 +62,16 @@
   input in the range has been tried.
 - A correctly rounded answer that's outside its bounds still steers the search, behind those that
   are wrong.
+- While a search closes in on overflow or underflow, each takes about an eighth of the inputs, which
+  count toward `--count`. It goes by the last bounds of any right, wrong or undecided input in the
+  range, listed ones too, where those are both on one side.
+- Where inputs that show neither side lie between the two sides, the search looks around and among
+  them. After 64 in a row it turns to another crossing, if it has seen one, up to 8 crossings.
 - A search skips each listed value, however it's spelled, and that doesn't use up `--count`. So 7,
   7.0 and 70e-1 are one value, as are 0 and -0. A listed 7.04 doesn't rule out 7, even at one digit.
 - No generated digit is more than twice `--digits` places below the first digit of the end that's
   nearer to zero, or below the ones if that's lower. An end that is zero counts as 1. Nor is any
-  below the place of 1e-99999.
+  below the place of 1e-99999. The ends here are `--from` and `--to`, whatever the exponents are.
 - In the report, a number of over 80 characters sticks out of its column, and doesn't widen it.
 - With helpers that always answer alike, the same options give the same report, whatever `--copies`
   is. The exceptions depend on timing: the count of the calculator's failures, with the exit code
