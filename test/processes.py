@@ -7,6 +7,7 @@ import time
 from pathlib import Path
 
 EXACT = 'while read -r tag x digits; do echo "$tag $x $x"; done'
+ONE_RIGHT = "1 input: 1 right, 0 wrong, 0 undecided, 0 unchecked\n"
 
 
 def start(calculator, count, *options, reference=EXACT, stdout=subprocess.PIPE,
@@ -95,6 +96,37 @@ Unchecked
 input  reason
 3      the calculator exited with code 9
 """)
+
+
+def a_crash_by_a_signal_counts(name):
+    failed = "The calculator also failed 1 time, and was replaced.\n"
+    answer = 'ulimit -c 0; read -r tag x; echo "$tag $x"'
+    expect(start(f"{answer}; read -r tag x && kill -{name} $$", 2, "-j", "1"), 3,
+           all_right(2) + failed)
+
+    number = getattr(signal, f"SIG{name}").value
+    expect(end_between_questions(f"kill -{name} $$"), 3,
+           f"lastdigit: between questions, the calculator was killed by signal {number}\n"
+           + ONE_RIGHT + failed)
+
+
+def half_a_line_and_a_clean_exit_do_not_count():
+    calculator = 'read -r tag x; echo "$tag $x"; read -r tag x; printf "$tag 9"'
+    expect(start(calculator, 2, "-j", "1"), 0, all_right(2))
+    expect(end_between_questions("printf 9"), 0,
+           "lastdigit: between questions, the calculator exited with code 0\n" + ONE_RIGHT)
+
+
+def end_between_questions(ending):
+    """The calculator ends once the reference has been asked, which replies after it's gone."""
+    Path("bounding").unlink(missing_ok=True)
+    calculator = f"""ulimit -c 0; echo $$ > pid; read -r tag x; echo "$tag $x"
+        until [ -e bounding ]; do sleep 0.02; done
+        {ending}"""
+    reference = """read -r tag x digits; touch bounding
+        while [ -e /proc/$(cat pid) ]; do sleep 0.02; done
+        sleep 1; echo "$tag $x $x"; exec cat"""
+    return start(calculator, 1, reference=reference, stderr=subprocess.STDOUT)
 
 
 def clean_exits_and_the_references_failures_do_not_count():
@@ -206,6 +238,9 @@ def a_lost_report_is_a_failure():
 each_fault_lands_on_its_own_input()
 a_calculator_that_keeps_failing_does_not_pass()
 a_failure_counts_unless_a_fresh_copy_repeats_it()
+for name in ["SEGV", "TERM", "KILL"]:
+    a_crash_by_a_signal_counts(name)
+half_a_line_and_a_clean_exit_do_not_count()
 clean_exits_and_the_references_failures_do_not_count()
 unruly_helpers_lose_no_reply()
 for ending in [None, signal.SIGINT, signal.SIGTERM, signal.SIGHUP, signal.SIGKILL]:
