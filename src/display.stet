@@ -2,7 +2,7 @@
 part proofs/display
 
 import big { is_rounded_quotient, power }
-import ./number { Number, Place, digit_count, lowest_place, place_ratio, unit }
+import ./number { Number, Place, digit_count, lowest_place, place_ratio, unit, with_point }
 
 pub type Digits = Int where 1 <= it <= 10_000
 
@@ -59,7 +59,11 @@ pub fn Display.show(self, number: Number) -> Number {
   @round(@round(number))
 }
 
-pub fn Display.spell(self, number: Number) -> Text { "{@show(number)}" }
+// A zero is spelled without an exponent, however many places it has.
+pub fn Display.spell(self, number: Number) -> Text {
+  shown = @show(number)
+  if shown.is_zero() { with_point("0", max(-shown.exponent, 0)) } else { "{shown}" }
+}
 
 pub fn round_to_place(number: Number, place: Place, rounding: Round) -> Number {
   claim result.exponent == place

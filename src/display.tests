@@ -25,6 +25,13 @@ test "fixed places drop small digits, and large numbers keep only what fits" {
     == "0.00 0.01 3.14 123.5 0.00"
 }
 
+test "a displayed zero never has an exponent" {
+  expect spelled(Display { digits: 10 }, "0 -0e-50") == "0.000000000 0.000000000"
+  expect spelled(Display { digits: 1 }, "0e7") == "0"
+  expect spelled(Display { digits: 10, finest_place: -8 }, "1e-9 1e-8") == "0.00000000 1e-8"
+  expect spelled(Display { digits: 10_000 }, "0") == "0.{"0".repeat(9999)}"
+}
+
 type FewDigits = Int where 1 <= it <= 5
 
 test "rounding twice changes nothing more" (

@@ -153,7 +153,7 @@ pub Number is Shown {
   }
 }
 
-fn with_point(digits: Str, places: Size) -> Text {
+pub fn with_point(digits: Str, places: Size) -> Text {
   if places == 0 { return digits }
   padded = digits.pad_start(places + 1, '0')
   point = padded.size - places

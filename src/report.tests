@@ -71,6 +71,13 @@ test "the calculator's failures get the second line, and turn an exit code of 0 
     == ["The calculator also failed {times}, and was replaced.", ""]
 }
 
+test "a zero keeps its exponent as an input, but not on the display" {
+  ten = Rules { display: Display { digits: 10 }, max_precision: 10 }
+  var findings = Findings()
+  findings.check("0.000000000", "1e-9", "0", "0", ten)
+  expect render(findings, ten, 20).ends_with("\n    1  0e-9   1.000000000e-9  0.000000000\n")
+}
+
 test "the widest display is shown to its last digit" {
   wide = Rules { display: Display { digits: 10_000 }, max_precision: 10_000 }
   start = "1.{"0".repeat(9998)}"

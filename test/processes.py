@@ -10,11 +10,11 @@ EXACT = 'while read -r tag x digits; do echo "$tag $x $x"; done'
 ONE_RIGHT = "1 input: 1 right, 0 wrong, 0 undecided, 0 unchecked\n"
 
 
-def start(calculator, count, *options, reference=EXACT, stdout=subprocess.PIPE,
+def start(calculator, count, *options, first=1, reference=EXACT, stdout=subprocess.PIPE,
           stderr=subprocess.DEVNULL):
     Path("reference.sh").write_text(reference)
     Path("calculator.sh").write_text(calculator)
-    Path("inputs").write_text("\n".join(map(str, range(1, count + 1))))
+    Path("inputs").write_text("\n".join(map(str, range(first, first + count))))
     command = [os.environ["PROGRAM"], "-c", "sh calculator.sh", "-r", "sh reference.sh", "inputs"]
     return subprocess.Popen(
         [*command, *options], stdout=stdout, stderr=stderr, text=True,
@@ -108,6 +108,18 @@ def a_crash_by_a_signal_counts(name):
     expect(end_between_questions(f"kill -{name} $$"), 3,
            f"lastdigit: between questions, the calculator was killed by signal {number}\n"
            + ONE_RIGHT + failed)
+
+
+def a_crash_is_reported_beside_a_wrong_zero():
+    calculator = 'read -r tag x; echo "$tag 0"; read -r tag x && kill -KILL $$'
+    expect(start(calculator, 2, "-j", "1", first=0), 1, """\
+2 inputs: 1 right, 1 wrong, 0 undecided, 0 unchecked
+The calculator also failed 1 time, and was replaced.
+
+Wrong, by units in the last place (the worst 1 of 1)
+     units  input  shown        correct
+1000000000  1      0.000000000  1.000000000
+""")
 
 
 def half_a_line_and_a_clean_exit_do_not_count():
@@ -240,6 +252,7 @@ a_calculator_that_keeps_failing_does_not_pass()
 a_failure_counts_unless_a_fresh_copy_repeats_it()
 for name in ["SEGV", "TERM", "KILL"]:
     a_crash_by_a_signal_counts(name)
+a_crash_is_reported_beside_a_wrong_zero()
 half_a_line_and_a_clean_exit_do_not_count()
 clean_exits_and_the_references_failures_do_not_count()
 unruly_helpers_lose_no_reply()
