@@ -12,8 +12,8 @@ pub data Display {
   finest_place: Place = lowest_place,  // No digit is shown to the right of this, as in FIX mode.
 }
 
-// The value that's displayed for an exact one. Both count units of the lowest place.
-pub spec fn Display.displayed(self, value: Int) -> Int {
+// An exact value, rounded to the display's digits. Both count units of the lowest place.
+pub spec fn Display.rounded(self, value: Int) -> Int {
   step = unit(@place_for(value))
   rounded_steps(value, step, @rounding) * step
 }
@@ -43,14 +43,14 @@ pub fn Display.last_place(self, number: Number) -> Place {
 }
 
 pub fn Display.round(self, number: Number) -> Number {
-  claim result.value() == @displayed(number.value())
+  claim result.value() == @rounded(number.value())
 
   round_to_place(number, @last_place(number), @rounding)
 }
 
 // The rounded number with just the digits that are displayed, so equal values give `==` results.
 pub fn Display.show(self, number: Number) -> Number {
-  claim result.value() == @displayed(number.value())
+  claim result.value() == @rounded(number.value())
   claim result.exponent == @place_for(result.value())
 
   proof @rounds_once(number.value())

@@ -114,8 +114,8 @@ pub fn Domain.after(self, input: Number) -> Number? {
       upward = Display { ..@keypad, rounding: :ceiling }
       nudged_value = input.value() + unit(@keypad.finest_place)
       upward.never_passes(nudged_value, above)
-      @keypad.never_passes(upward.displayed(nudged_value), input)
-      @keypad.never_passes(upward.displayed(nudged_value), above)
+      @keypad.never_passes(upward.rounded(nudged_value), input)
+      @keypad.never_passes(upward.rounded(nudged_value), above)
     }
   }
 

@@ -101,9 +101,9 @@ spec fn is_justified(
   if calculated is none and reply is :no_value { return next is :done(:both_refused) }
   (some(answer), :bounds(bounds)) = (calculated, reply) else return next is :done(:unchecked(_))
 
-  shown = rules.display.displayed(answer.value())
-  low = rules.display.displayed(bounds.low.value())
-  high = rules.display.displayed(bounds.high.value())
+  shown = rules.display.rounded(answer.value())
+  low = rules.display.rounded(bounds.low.value())
+  high = rules.display.rounded(bounds.high.value())
   match next {
     :done(:right(found) | :wrong(found)) => low == high
       and (next is :done(:right(_))) == (shown == low)

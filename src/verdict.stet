@@ -20,9 +20,9 @@ pub fn Bounds.overlaps(self, other: Bounds) -> Bool {
 pub type Verdict = right(Number) | wrong(Number) | in_doubt
 
 pub fn judge(display: Display, answer: Number, bounds: Bounds) -> Verdict {
-  spec shown = display.displayed(answer.value())
-  spec low = display.displayed(bounds.low.value())
-  spec high = display.displayed(bounds.high.value())
+  spec shown = display.rounded(answer.value())
+  spec low = display.rounded(bounds.low.value())
+  spec high = display.rounded(bounds.high.value())
   claim match result {
     :right(agreed) => low == high and agreed.value() == low and shown == low
     :wrong(agreed) => low == high and agreed.value() == low and shown != low
@@ -33,7 +33,7 @@ pub fn judge(display: Display, answer: Number, bounds: Bounds) -> Verdict {
   // never passes.
   claim every truth: Number {
     if bounds.low.value() <= truth.value() <= bounds.high.value() and result is not :in_doubt {
-      (result is :right(_)) == (shown == display.displayed(truth.value()))
+      (result is :right(_)) == (shown == display.rounded(truth.value()))
     }
   } by {
     if bounds.low.value() <= truth.value() <= bounds.high.value() {
@@ -65,7 +65,7 @@ pub spec fn Miss.measures(
   bounds: Bounds,
 ) -> Bool {
   step = unit(display.place_for(correct))
-  error = (display.displayed(answer) - correct).abs()
+  error = (display.rounded(answer) - correct).abs()
   outside = if answer < bounds.low.value() {
     bounds.low.value() - answer
   } else {
@@ -79,7 +79,7 @@ pub spec fn Miss.measures(
 pub fn measure(display: Display, answer: Number, correct: Number, bounds: Bounds) -> Miss {
   claim result.measures(display, answer.value(), correct.value(), bounds)
   claim result.units.value() >= 0
-  claim (result.units.value() == 0) == (display.displayed(answer.value()) == correct.value())
+  claim (result.units.value() == 0) == (display.rounded(answer.value()) == correct.value())
 
   place = display.last_place(correct)
   units = round_to_place(display.round(answer).sub(correct), place, :up).coefficient.abs()

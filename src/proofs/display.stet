@@ -3,7 +3,7 @@ part of display
 
 pub proof fn Display.keeps_order(self, low: Int, high: Int) {
   require low <= high
-  claim @displayed(low) <= @displayed(high)
+  claim @rounded(low) <= @rounded(high)
 
   low_place = @place_for(low)
   high_place = @place_for(high)
@@ -24,24 +24,24 @@ pub proof fn Display.keeps_order(self, low: Int, high: Int) {
 
 pub proof fn Display.keeps_what_fits(self, number: Number) {
   require number.exponent == @place_for(number.value())
-  claim @displayed(number.value()) == number.value()
+  claim @rounded(number.value()) == number.value()
 }
 
 // Rounding never carries a value across a number that fits the display.
 pub proof fn Display.never_passes(self, value: Int, fence: Number) {
   require fence.exponent == @place_for(fence.value())
-  claim if value <= fence.value() { @displayed(value) <= fence.value() }
-  claim if value >= fence.value() { @displayed(value) >= fence.value() }
+  claim if value <= fence.value() { @rounded(value) <= fence.value() }
+  claim if value >= fence.value() { @rounded(value) >= fence.value() }
 
   @keeps_what_fits(fence)
   @keeps_order(min(value, fence.value()), max(value, fence.value()))
 }
 
 proof fn Display.rounds_once(self, value: Int) {
-  claim @displayed(@displayed(value)) == @displayed(value)
+  claim @rounded(@rounded(value)) == @rounded(value)
 
   place = @place_for(value)
-  rounded = @displayed(value)
+  rounded = @rounded(value)
   next_place = @place_for(rounded)
   if next_place <= place {
     stays_on_its_side(
