@@ -2,14 +2,66 @@
 part proofs/display
 
 import big { is_rounded_quotient, power }
-import ./number { Number, Place, digit_count, lowest_place, place_ratio, unit, with_point }
+import ./number {
+  Number, Place, digit_count, lowest_place, max_written_exponent, place_ratio, unit, with_point,
+}
 
 pub type Digits = Int where 1 <= it <= 10_000
+
+pub type MinExponent = Int where -max_written_exponent <= it <= 0
+pub type MaxExponent = Int where 0 <= it <= max_written_exponent
+
+// The places that the first digit of a nonzero number may be in. Either end may be open.
+pub data Exponents { min: MinExponent? = none, max: MaxExponent? = none }
+
+// Where a number stands to a range of exponents.
+pub type Fit = zero | too_small | within | too_large
+
+// What's displayed for a number that's too large.
+pub type Overflow = error | largest
 
 pub data Display {
   digits: Digits,  // significant digits
   rounding: Round = :half_up,
   finest_place: Place = lowest_place,  // No digit is shown to the right of this, as in FIX mode.
+  exponents: Exponents = Exponents {},
+  overflow: Overflow = :error,
+} where exponents.max is none or finest_place <= 0
+
+pub spec fn Exponents.fit_of(self, value: Int) -> Fit {
+  if value == 0 { return :zero }
+  if @min is some(least) and value.abs() < unit(least) { return :too_small }
+  if @max is some(most) and value.abs() >= unit(most + 1) { :too_large } else { :within }
+}
+
+pub fn Exponents.is_open(self) -> Bool { @min is none and @max is none }
+
+pub fn Exponents.fit(self, number: Number) -> Fit {
+  claim result == @fit_of(number.value()) by {
+    if @min is some(least) { digits_limit_size(number.value(), least - lowest_place) }
+    if @max is some(most) { digits_limit_size(number.value(), most + 1 - lowest_place) }
+  }
+
+  if number.is_zero() { return :zero }
+  if @min is some(least) and number.first_place() < least { return :too_small }
+  if @max is some(most) and number.first_place() > most { :too_large } else { :within }
+}
+
+// The value that's displayed for an exact one, or none for "error".
+pub spec fn Display.displayed(self, value: Int) -> Int? {
+  rounded = @rounded(value)
+  if @exponents.min is some(least) and rounded.abs() < unit(least) { return 0 }
+  if @exponents.max is some(most) and rounded.abs() >= unit(most + 1) {
+    if @overflow is :error { return none }
+    return if rounded < 0 { -@largest_value(most) } else { @largest_value(most) }
+  }
+
+  rounded
+}
+
+// One unit of the last displayed place short of the first power of ten that's too large.
+pub spec fn Display.largest_value(self, max_exponent: Int) -> Int {
+  unit(max_exponent + 1) - unit(max(max_exponent + 1 - @digits, @finest_place))
 }
 
 // An exact value, rounded to the display's digits. Both count units of the lowest place.
@@ -59,9 +111,43 @@ pub fn Display.show(self, number: Number) -> Number {
   @round(@round(number))
 }
 
-// A zero is spelled without an exponent, however many places it has.
+// What's displayed for a number once it's rounded and held to the exponents, or none for "error".
+pub fn Display.reading(self, number: Number) -> Number? {
+  claim result?.value() == @displayed(number.value())
+
+  rounded = @round(number)
+  match @exponents.fit(rounded) {
+    :zero | :within => rounded
+    :too_small => Number(0)
+    :too_large if @overflow is :largest => @largest_like(rounded)
+    :too_large => none
+  }
+}
+
+// The number furthest from zero that fits the display and has this one's sign.
+pub fn Display.largest_like(self, number: Number) -> Number {
+  claim @exponents.max is some(most)
+    and result.value()
+      == if number.value() < 0 { -@largest_value(most) } else { @largest_value(most) }
+
+  max_exponent = @exponents.max else panic("only a largest exponent makes a number too large")
+  place = max(max_exponent + 1 - @digits, @finest_place)
+  nines = place_ratio(max_exponent + 1, place).sub_int(1)
+  Number {
+    coefficient: if number.coefficient.negative { nines.neg() } else { nines },
+    exponent: place,
+  }
+}
+
+// The text of a bound or a correct answer.
 pub fn Display.spell(self, number: Number) -> Text {
-  shown = @show(number)
+  if @reading(number) is some(reading) { return @spell_reading(reading) }
+  if number.coefficient.negative { "-overflow" } else { "overflow" }
+}
+
+// A zero is spelled without an exponent, however many places it has.
+fn Display.spell_reading(self, reading: Number) -> Text {
+  shown = @show(reading)
   if shown.is_zero() { with_point("0", max(-shown.exponent, 0)) } else { "{shown}" }
 }
 
