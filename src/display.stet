@@ -59,6 +59,11 @@ pub spec fn Display.displayed(self, value: Int) -> Int? {
   rounded
 }
 
+// Whether a value overflows or underflows.
+pub spec fn Display.leaves_range(self, value: Int) -> Bool {
+  @exponents.fit_of(@rounded(value)) is :too_small | :too_large
+}
+
 // One unit of the last displayed place short of the first power of ten that's too large.
 pub spec fn Display.largest_value(self, max_exponent: Int) -> Int {
   unit(max_exponent + 1) - unit(max(max_exponent + 1 - @digits, @finest_place))
@@ -124,6 +129,9 @@ pub fn Display.reading(self, number: Number) -> Number? {
   }
 }
 
+// Where a number stands to the exponents once it's rounded.
+pub fn Display.fit(self, number: Number) -> Fit { @exponents.fit(@round(number)) }
+
 // The number furthest from zero that fits the display and has this one's sign.
 pub fn Display.largest_like(self, number: Number) -> Number {
   claim @exponents.max is some(most)
@@ -133,16 +141,22 @@ pub fn Display.largest_like(self, number: Number) -> Number {
   max_exponent = @exponents.max else panic("only a largest exponent makes a number too large")
   place = max(max_exponent + 1 - @digits, @finest_place)
   nines = place_ratio(max_exponent + 1, place).sub_int(1)
-  Number {
-    coefficient: if number.coefficient.negative { nines.neg() } else { nines },
-    exponent: place,
-  }
+  Number { coefficient: if number.is_negative() { nines.neg() } else { nines }, exponent: place }
 }
 
 // The text of a bound or a correct answer.
 pub fn Display.spell(self, number: Number) -> Text {
   if @reading(number) is some(reading) { return @spell_reading(reading) }
-  if number.coefficient.negative { "-overflow" } else { "overflow" }
+  if number.is_negative() { "-overflow" } else { "overflow" }
+}
+
+// The text of a calculator's answer, which is none if it said "error".
+pub fn Display.spell_answer(self, answer: Number?) -> Text {
+  if answer is some(given) and @reading(given) is some(reading) {
+    @spell_reading(reading)
+  } else {
+    "error"
+  }
 }
 
 // A zero is spelled without an exponent, however many places it has.

@@ -4,22 +4,28 @@ import ./trial { Outcome }
 import ./verdict { Bounds, Miss }
 
 pub data Wrong { input: Number, answer: Number, correct: Number, miss: Miss }
-pub data Undecided { input: Number, answer: Number, bounds: Bounds }
 pub data Unchecked { input: Number, reason: Text }
+
+// What the helpers last said about an input. `answer` is none if the calculator said "error".
+pub data Replies { input: Number, answer: Number?, bounds: Bounds }
 
 pub type Findings {
   pub readonly right: Size = 0,
+  pub readonly out_of_range: Size = 0,  // These are in `right` too.
   pub readonly both_refused: Size = 0,
   pub readonly wrong: List<Wrong> = [],
-  pub readonly undecided: List<Undecided> = [],
+  pub readonly unitless: List<Replies> = [],  // These are wrong too, by a false or missing "error".
+  pub readonly undecided: List<Replies> = [],
   pub readonly unchecked: List<Unchecked> = [],
   pub readonly failures: Size = 0,  // the calculator's, apart from those in `unchecked`
 }
 
 pub fn Findings.new() -> Findings { Findings {} }
 
+pub fn Findings.wrong_count(self) -> Int { @wrong.size + @unitless.size }
+
 pub fn Findings.total(self) -> Int {
-  @right + @both_refused + @wrong.size + @undecided.size + @unchecked.size
+  @right + @both_refused + @wrong_count() + @undecided.size + @unchecked.size
 }
 
 pub fn Findings.record(edit self, input: Number, outcome: Outcome) {
@@ -27,7 +33,8 @@ pub fn Findings.record(edit self, input: Number, outcome: Outcome) {
 
   // The outcome is kept with its own input and numbers, and nothing else changes.
   claim @failures == old @failures
-  claim @right == old @right + if outcome is :right(_) { 1 } else { 0 }
+  claim @right == old @right + if outcome is :right(_) | :out_of_range(_) { 1 } else { 0 }
+  claim @out_of_range == old @out_of_range + if outcome is :out_of_range(_) { 1 } else { 0 }
   claim @wrong
     == if outcome is :wrong(found) {
       old @wrong + [Wrong { input, answer: found.answer, correct: found.correct, miss: found.miss }]
@@ -35,9 +42,16 @@ pub fn Findings.record(edit self, input: Number, outcome: Outcome) {
       old @wrong
     }
 
+  claim @unitless
+    == if outcome is :unitless(answer, bounds) {
+      old @unitless + [Replies { input, answer, bounds }]
+    } else {
+      old @unitless
+    }
+
   claim @undecided
     == if outcome is :undecided(answer, bounds) {
-      old @undecided + [Undecided { input, answer, bounds }]
+      old @undecided + [Replies { input, answer, bounds }]
     } else {
       old @undecided
     }
@@ -51,17 +65,22 @@ pub fn Findings.record(edit self, input: Number, outcome: Outcome) {
 
   match outcome {
     :right(_) => @right += 1
+    :out_of_range(_) => {
+      @right += 1
+      @out_of_range += 1
+    }
     :both_refused => @both_refused += 1
     :wrong(found) =>
       @wrong.push(Wrong { input, answer: found.answer, correct: found.correct, miss: found.miss })
-    :undecided(answer, bounds) => @undecided.push(Undecided { input, answer, bounds })
+    :unitless(answer, bounds) => @unitless.push(Replies { input, answer, bounds })
+    :undecided(answer, bounds) => @undecided.push(Replies { input, answer, bounds })
     :unchecked(reason) => @unchecked.push(Unchecked { input, reason })
   }
 }
 
 pub fn Findings.record_failures(edit self, count: Size) { @failures += count }
 
-// The wrong results, worst first.
+// The wrong results that have units, worst first.
 pub fn Findings.ranked(self) -> List<Wrong> {
   claim is_permutation(result, @wrong)
 
@@ -85,9 +104,9 @@ pub fn Findings.ranked(self) -> List<Wrong> {
 // A run in which nothing could be compared doesn't pass.
 pub fn Findings.exit_code(self) -> u8 {
   claim (result == 0) == (@right > 0 and @right + @both_refused == @total() and @failures == 0)
-  claim (result == 1) == (@wrong.size > 0)
+  claim (result == 1) == (@wrong.size > 0 or @unitless.size > 0)
 
-  if not @wrong.is_empty() { return 1 }
+  if @wrong_count() > 0 { return 1 }
   if @right > 0 and @undecided.is_empty() and @unchecked.is_empty() and @failures == 0 {
     0
   } else {

@@ -134,6 +134,7 @@ fn hunt_and_report(options: Options, edit hunt: Hunt) -> u8 {
     hunt.findings.right > 0
       and hunt.findings.failures == 0
       and hunt.findings.wrong.is_empty()
+      and hunt.findings.unitless.is_empty()
       and hunt.findings.undecided.is_empty()
       and hunt.findings.unchecked.is_empty()
   }

@@ -10,10 +10,11 @@ import ./trial { Rules }
 // A longer cell sticks out of its column, or every other row would be padded to match it.
 const max_column_width = 80
 
-// Lists the `top` worst errors, and every case that's undecided or unchecked.
+// Lists up to `top` errors of each kind, and every case that's undecided or unchecked.
 pub fn render(findings: Findings, rules: Rules, top: Size) -> Text {
   summary(findings)
     + failures_line(findings.failures)
+    + unitless_section(findings, rules.display, top)
     + wrong_section(findings, rules.display, top)
     + undecided_section(findings, rules)
     + unchecked_section(findings)
@@ -26,7 +27,11 @@ pub fn ending(unfinished: Int) -> Text {
 
 fn summary(findings: Findings) -> Text {
   var line = "{findings.total().with_noun("input", "inputs")}: {findings.right.with_commas()} right"
-  line.add(", {findings.wrong.size.with_commas()} wrong")
+  if findings.out_of_range > 0 {
+    line.add(" ({findings.out_of_range.with_commas()} out of range)")
+  }
+
+  line.add(", {findings.wrong_count().with_commas()} wrong")
   line.add(", {findings.undecided.size.with_commas()} undecided")
   line.add(", {findings.unchecked.size.with_commas()} unchecked")
   if findings.both_refused > 0 {
@@ -39,6 +44,24 @@ fn summary(findings: Findings) -> Text {
 fn failures_line(failures: Size) -> Text {
   if failures == 0 { return "" }
   "The calculator also failed {failures.with_noun("time")}, and was replaced.\n"
+}
+
+fn unitless_section(findings: Findings, display: Display, top: Size) -> Text {
+  // The rows are the first that were found, in that order.
+  claim any section(_, _, rows, _) returned text {
+    text == result
+      and rows.size == min(top, findings.unitless.size)
+      and every at, cells in rows { cells.first() == "{findings.unitless[at].input}" }
+  }
+
+  rows = findings.unitless.first_items(top).map(wrong => row([
+    "{wrong.input}",
+    display.spell_answer(wrong.answer),
+    display.spell(wrong.bounds.low),
+  ]))
+
+  title = "Wrongly refused or answered (the first {rows.size.with_commas()} of {findings.unitless.size.with_commas()})"
+  section(title, ["input", "shown", "correct"], rows, [])
 }
 
 fn wrong_section(findings: Findings, display: Display, top: Size) -> Text {
@@ -56,7 +79,7 @@ fn wrong_section(findings: Findings, display: Display, top: Size) -> Text {
   rows = findings.ranked().first_items(top).map(wrong => row([
     units_text(wrong.miss.units),
     "{wrong.input}",
-    display.spell(wrong.answer),
+    display.spell_answer(wrong.answer),
     display.spell(wrong.correct),
   ]))
 
@@ -81,7 +104,7 @@ fn undecided_section(findings: Findings, rules: Rules) -> Text {
 
   rows = findings.undecided.map(undecided => row([
     "{undecided.input}",
-    rules.display.spell(undecided.answer),
+    rules.display.spell_answer(undecided.answer),
     rules.display.spell(undecided.bounds.low),
     rules.display.spell(undecided.bounds.high),
   ]))

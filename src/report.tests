@@ -1,3 +1,4 @@
+import ./display { Exponents }
 import ./helpers { parsed }
 import ./trial { Trial }
 import ./verdict { Bounds }
@@ -114,6 +115,25 @@ test "--top limits only the errors, however many cases there are" {
     expect first_column(report, "Undecided") == inputs
     expect first_column(report, "Unchecked") == inputs
   }
+}
+
+test "a false or missing error is wrong, and is listed apart, in the order tried" {
+  ranged = Rules { ..rules, display: Display { digits: 3, exponents: Exponents { max: 9 } } }
+  var findings = Findings()
+  for _ in 0..1000 { findings.check("1", "1e10", "1e20", "1e20", ranged) }
+  expect findings.exit_code() == 0
+  findings.check("9", "1e10", "5", "5", ranged)
+  findings.check("2", "5", "-1e20", "-1e10", ranged)
+  expect findings.exit_code() == 1
+  expect render(findings, ranged, 20) == """
+    1,002 inputs: 1,000 right (1,000 out of range), 2 wrong, 0 undecided, 0 unchecked
+
+    Wrongly refused or answered (the first 2 of 2)
+    input  shown  correct
+    9      error  5.00
+    2      5.00   -overflow
+
+    """
 }
 
 test "one long input doesn't stretch the other rows" {

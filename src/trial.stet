@@ -1,25 +1,32 @@
 // The checking of one input: ask the calculator, and then ask the reference for more and more
-// digits until its bounds round alike.
+// digits until its bounds are displayed alike.
 import ./display { Digits, Display }
 import ./number { Number }
 import ./protocol { Question, Reply }
-import ./verdict { Bounds, Miss, judge, measure }
+import ./verdict { Bounds, Miss, judge, measure, shown_for }
 
 // With this many digits beyond the display's, about one case in 100,000 needs a second question.
 const guard_digits = 5
 
 pub data Rules { display: Display, max_precision: Digits }
 
+// The calculator's "error" is compared with bounds only if the display can overflow.
+fn Rules.can_judge(self, answer: Number?) -> Bool {
+  answer is not none or @display.exponents.max is not none
+}
+
 pub data Settled { answer: Number, correct: Number, miss: Miss }
 
+// Here and in a stage, `answer` is none if the calculator said "error".
 pub type Outcome =
   | right(Settled)
+  | out_of_range(Bounds)  // It's right, and a bound overflows or underflows.
   | wrong(Settled)
-  | undecided(answer: Number, bounds: Bounds)
+  | unitless(answer: Number?, bounds: Bounds)  // It's wrong, by a false or missing "error".
+  | undecided(answer: Number?, bounds: Bounds)
   | both_refused     // Both helpers said "error".
   | unchecked(Text)  // There was nothing to compare, for this reason.
 
-// While bounding, `answer` is none if the calculator said "error".
 pub type Stage =
   | calculating
   | bounding(answer: Number?, precision: Digits, earlier: List<Bounds>)
@@ -68,7 +75,9 @@ pub fn Trial.advance(edit self, reply: Reply, rules: Rules) {
   }
 
   // A case is set aside despite its bounds only if they contradict earlier ones.
-  claim if old @stage is :bounding(some(_), _, before) and reply is :bounds(latest) {
+  claim if old @stage is :bounding(calculated, _, before)
+      and rules.can_judge(calculated)
+      and reply is :bounds(latest) {
     (@stage is :done(:unchecked(_))) == before.any(bounds => bounds.misses(latest))
   }
 
@@ -99,20 +108,27 @@ spec fn is_justified(
   rules: Rules,
 ) -> Bool {
   if calculated is none and reply is :no_value { return next is :done(:both_refused) }
-  (some(answer), :bounds(bounds)) = (calculated, reply) else return next is :done(:unchecked(_))
+  :bounds(bounds) = reply else return next is :done(:unchecked(_))
+  display = rules.display
+  if calculated is none and display.exponents.max is none { return next is :done(:unchecked(_)) }
 
-  shown = rules.display.rounded(answer.value())
-  low = rules.display.rounded(bounds.low.value())
-  high = rules.display.rounded(bounds.high.value())
+  shown = shown_for(display, calculated)
+  correct = display.displayed(bounds.low.value())
+  is_settled = bounds.agree_on(display)
   match next {
-    :done(:right(found) | :wrong(found)) => low == high
-      and (next is :done(:right(_))) == (shown == low)
-      and found.answer == answer
-      and found.correct.value() == low
-      and found.miss.measures(rules.display, answer.value(), low, bounds)
+    :done(:right(found) | :wrong(found)) => is_settled
+      and (next is :done(:right(_))) == (shown == correct)
+      and not (shown == correct and bounds.leave_range_of(display))
+      and calculated == found.answer
+      and correct == found.correct.value()
+      and found.miss.measures(display, found.answer.value(), found.correct.value(), bounds)
+    :done(:out_of_range(last)) =>
+      is_settled and shown == correct and bounds.leave_range_of(display) and last == bounds
+    :done(:unitless(kept, last)) =>
+      is_settled and (shown is none) != (correct is none) and kept == calculated and last == bounds
     :done(:undecided(kept, last)) =>
-      low != high and asked >= rules.max_precision and kept == answer and last == bounds
-    :bounding(kept, more, _) => low != high
+      not is_settled and asked >= rules.max_precision and kept == calculated and last == bounds
+    :bounding(kept, more, _) => not is_settled
       and asked < more
       and more == min(2 * asked, rules.max_precision)
       and kept == calculated
@@ -146,23 +162,36 @@ fn after_reference(
     :answer(_) => panic("only a calculator's reply is read as an answer")
   }
 
-  answer =
-    calculated else return unchecked("the calculator said error, but the reference gave bounds")
+  if not rules.can_judge(calculated) {
+    return unchecked("the calculator said error, but the reference gave bounds")
+  }
+
   if not earlier.all(before => before.overlaps(bounds)) {
     return unchecked("the reference contradicted its earlier bounds")
   }
 
   display = rules.display
-  match judge(display, answer, bounds) {
-    :right(correct) => :done(:right(settle(display, answer, bounds, correct)))
-    :wrong(correct) => :done(:wrong(settle(display, answer, bounds, correct)))
-    :in_doubt if precision >= rules.max_precision => :done(:undecided(answer, bounds))
-    :in_doubt => :bounding(answer, min(2 * precision, rules.max_precision), earlier + [bounds])
+  match judge(display, calculated, bounds) {
+    :right(_) if bounds.are_out_of_range(display) => :done(:out_of_range(bounds))
+    :right(correct) => :done(
+      :right(
+        settle(display, calculated, bounds, correct) else panic("a right error is out of range")
+      )
+    )
+    :wrong(correct) => match take settle(display, calculated, bounds, correct) {
+      some(settled) => :done(:wrong(settled))
+      none => :done(:unitless(calculated, bounds))
+    }
+    :in_doubt if precision >= rules.max_precision => :done(:undecided(calculated, bounds))
+    :in_doubt => :bounding(calculated, min(2 * precision, rules.max_precision), earlier + [bounds])
   }
 }
 
-fn settle(display: Display, answer: Number, bounds: Bounds, correct: Number) -> Settled {
-  Settled { answer, correct, miss: measure(display, answer, correct, bounds) }
+// Returns none if "error" is shown, or should be.
+fn settle(display: Display, calculated: Number?, bounds: Bounds, agreed: Number?) -> Settled? {
+  answer = try calculated
+  correct = try agreed
+  Settled { answer, correct, miss: try measure(display, answer, correct, bounds) }
 }
 
 fn unchecked(take reason: Text) -> Stage { :done(:unchecked(reason)) }

@@ -1,3 +1,4 @@
+import ./display { Exponents }
 import ./helpers { parsed }
 
 const rules = Rules { display: Display { digits: 3 }, max_precision: 40 }
@@ -56,4 +57,33 @@ test "errors and failures are never called wrong" {
     == :unchecked("the reference said error, but the calculator gave a number")
   expect play([:failed("quit")]).0 == :unchecked("the calculator quit")
   expect play([answer("1"), :failed("quit")]).0 == :unchecked("the reference quit")
+}
+
+fn ranged(exponents: Exponents = Exponents { min: -9, max: 9 }) -> Rules {
+  Rules { ..rules, display: Display { digits: 3, exponents } }
+}
+
+test "with a largest exponent, an error is judged, whether it's said or displayed" {
+  error: Reply = each(:no_value, answer("1e10"), answer("-1e10"))
+  expect play([error, bounds("1e10", "1e90")], ranged()).0 is :out_of_range(_)
+  expect play([error, bounds("1", "1")], ranged()).0 is :unitless(_, _)
+  expect play([error, bounds("0", "1e-90")], ranged()).0 is :unitless(_, _)
+
+  doubtful = each(bounds("-1e20", "1e20"), bounds("9.99e9", "1e20"))
+  (outcome, precisions) = play([error, doubtful, bounds("1e10", "1e10")], ranged())
+  expect outcome is :out_of_range(_)
+  expect precisions == [8, 16]
+}
+
+test "a smallest exponent alone leaves an error unchecked" {
+  expect play([:no_value, bounds("1", "1")], ranged(Exponents { min: -9 })).0 is :unchecked(_)
+}
+
+test "a right result is out of range just if one of its last bounds is" {
+  expect play([answer("0"), bounds("0", "1e-20")], ranged()).0 is :out_of_range(_)
+  expect play([answer("0"), bounds("-1e-20", "0")], ranged()).0 is :out_of_range(_)
+  expect play([answer("1e-20"), bounds("-1e-20", "1"), bounds("0", "0")], ranged()).0 is :right(_)
+
+  fixed = Rules { ..rules, display: Display { ..ranged().display, finest_place: -2 } }
+  expect play([answer("0"), bounds("1e-20", "1e-20")], fixed).0 is :right(_)
 }

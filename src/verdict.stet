@@ -16,24 +16,46 @@ pub fn Bounds.overlaps(self, other: Bounds) -> Bool {
   @low.compare(other.high) <= 0 and other.low.compare(@high) <= 0
 }
 
-// `right` and `wrong` hold what the display should show.
-pub type Verdict = right(Number) | wrong(Number) | in_doubt
+// Whether both bounds are displayed alike, and not by overflowing with opposite signs.
+pub spec fn Bounds.agree_on(self, display: Display) -> Bool {
+  low = display.displayed(@low.value())
+  low == display.displayed(@high.value())
+    and (low is not none or (@low.value() < 0) == (@high.value() < 0))
+}
 
-pub fn judge(display: Display, answer: Number, bounds: Bounds) -> Verdict {
-  spec shown = display.rounded(answer.value())
-  spec low = display.rounded(bounds.low.value())
-  spec high = display.rounded(bounds.high.value())
+pub spec fn Bounds.leave_range_of(self, display: Display) -> Bool {
+  display.leaves_range(@low.value()) or display.leaves_range(@high.value())
+}
+
+pub fn Bounds.are_out_of_range(self, display: Display) -> Bool {
+  claim result == @leave_range_of(display)
+
+  if display.exponents.is_open() { return false }
+  (display.fit(@low) is :too_small | :too_large) or (display.fit(@high) is :too_small | :too_large)
+}
+
+// What's displayed for a calculator's answer. None stands for "error", in both.
+pub spec fn shown_for(display: Display, answer: Number?) -> Int? {
+  if answer is some(given) { display.displayed(given.value()) } else { none }
+}
+
+// `right` and `wrong` hold what the display should show, which is none for "error".
+pub type Verdict = right(Number?) | wrong(Number?) | in_doubt
+
+pub fn judge(display: Display, answer: Number?, bounds: Bounds) -> Verdict {
+  spec shown = shown_for(display, answer)
+  spec low = display.displayed(bounds.low.value())
   claim match result {
-    :right(agreed) => low == high and agreed.value() == low and shown == low
-    :wrong(agreed) => low == high and agreed.value() == low and shown != low
-    :in_doubt => low != high
+    :right(agreed) => bounds.agree_on(display) and agreed?.value() == low and shown == low
+    :wrong(agreed) => bounds.agree_on(display) and agreed?.value() == low and shown != low
+    :in_doubt => not bounds.agree_on(display)
   }
 
   // Wherever between the bounds the true value is, a good answer is never accused, and a bad one
   // never passes.
   claim every truth: Number {
     if bounds.low.value() <= truth.value() <= bounds.high.value() and result is not :in_doubt {
-      (result is :right(_)) == (shown == display.rounded(truth.value()))
+      (result is :right(_)) == (shown == display.displayed(truth.value()))
     }
   } by {
     if bounds.low.value() <= truth.value() <= bounds.high.value() {
@@ -42,9 +64,19 @@ pub fn judge(display: Display, answer: Number, bounds: Bounds) -> Verdict {
     }
   }
 
-  correct = display.round(bounds.low)
-  if display.round(bounds.high).compare(correct) != 0 { return :in_doubt }
-  if display.round(answer).compare(correct) == 0 { :right(correct) } else { :wrong(correct) }
+  correct = display.reading(bounds.low)
+  if not read_alike(display.reading(bounds.high), correct) { return :in_doubt }
+  if correct is none and bounds.low.is_negative() != bounds.high.is_negative() { return :in_doubt }
+
+  reading = if answer is some(given) { display.reading(given) } else { none }
+  if read_alike(reading, correct) { :right(correct) } else { :wrong(correct) }
+}
+
+fn read_alike(first: Number?, second: Number?) -> Bool {
+  claim result == (first?.value() == second?.value())
+
+  if first is some(a) and second is some(b) { return a.compare(b) == 0 }
+  first is none and second is none
 }
 
 // The size of an error, in units of the correct answer's last displayed place.
@@ -64,8 +96,9 @@ pub spec fn Miss.measures(
   correct: Int,
   bounds: Bounds,
 ) -> Bool {
+  shown = display.displayed(answer) else return false
   step = unit(display.place_for(correct))
-  error = (display.rounded(answer) - correct).abs()
+  error = (shown - correct).abs()
   outside = if answer < bounds.low.value() {
     bounds.low.value() - answer
   } else {
@@ -76,13 +109,18 @@ pub spec fn Miss.measures(
     and @drift.value() * step == outside * unit(0)
 }
 
-pub fn measure(display: Display, answer: Number, correct: Number, bounds: Bounds) -> Miss {
-  claim result.measures(display, answer.value(), correct.value(), bounds)
-  claim result.units.value() >= 0
-  claim (result.units.value() == 0) == (display.rounded(answer.value()) == correct.value())
+// Returns none if the answer is displayed as "error".
+pub fn measure(display: Display, answer: Number, correct: Number, bounds: Bounds) -> Miss? {
+  claim (result is none) == (display.displayed(answer.value()) is none)
+  claim if result is some(miss) {
+    miss.measures(display, answer.value(), correct.value(), bounds)
+      and miss.units.value() >= 0
+      and (miss.units.value() == 0) == (display.displayed(answer.value()) == correct.value())
+  }
 
+  shown = try display.reading(answer)
   place = display.last_place(correct)
-  units = round_to_place(display.round(answer).sub(correct), place, :up).coefficient.abs()
+  units = round_to_place(shown.sub(correct), place, :up).coefficient.abs()
   Miss { units, drift: distance_outside(answer, bounds).per_unit_of(place) }
 }
 

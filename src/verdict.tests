@@ -6,6 +6,7 @@ fn between(low: Str, high: Str) -> Bounds { Bounds { low: parsed(low), high: par
 
 fn miss_of(answer: Str, exact: Str) -> Miss {
   measure(three_digits, parsed(answer), three_digits.round(parsed(exact)), between(exact, exact))
+    else panic("nothing overflows")
 }
 
 test "bounds that round alike settle a case" {
