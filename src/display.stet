@@ -47,6 +47,12 @@ pub fn Exponents.fit(self, number: Number) -> Fit {
   if @max is some(most) and number.first_place() > most { :too_large } else { :within }
 }
 
+// The nonzero number nearest to zero that's within the exponents and has this one's sign.
+pub fn Exponents.smallest_like(self, number: Number) -> Number {
+  min_exponent = @min else panic("only a smallest exponent makes a number too small")
+  Number(if number.is_negative() { -1 } else { 1 }, min_exponent)
+}
+
 // The value that's displayed for an exact one, or none for "error".
 pub spec fn Display.displayed(self, value: Int) -> Int? {
   rounded = @rounded(value)

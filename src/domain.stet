@@ -1,7 +1,7 @@
-// The inputs that may be generated: the numbers in a range that fit the calculator's digits.
+// The inputs that may be generated: the numbers in a range that can be keyed in.
 import big { Integer }
 import random { Rng }
-import ./display { Digits, Display }
+import ./display { Digits, Display, Exponents }
 import ./number { Number, digit_count, lowest_place, max_written_exponent, unit }
 
 pub type Domain { pub readonly low: Number, pub readonly high: Number, keypad: Display }
@@ -9,15 +9,26 @@ pub type Domain { pub readonly low: Number, pub readonly high: Number, keypad: D
 
 pub spec fn Domain.digits(self) -> Int { @keypad.digits }
 
-// Whether the number is in range, and has just the digits that the keypad would show.
+pub spec fn Domain.exponents(self) -> Exponents { @keypad.exponents }
+
+// Whether the number has just the digits that the keypad would show, and fits its exponents.
+spec fn can_key(keypad: Display, input: Number) -> Bool {
+  input.exponent == keypad.place_for(input.value())
+    and keypad.exponents.fit_of(input.value()) is :zero | :within
+}
+
 pub spec fn Domain.has(self, input: Number) -> Bool {
-  @low.value() <= input.value() <= @high.value()
-    and input.exponent == @keypad.place_for(input.value())
+  @low.value() <= input.value() <= @high.value() and can_key(@keypad, input)
 }
 
 pub proof fn Domain.inputs_fit(self, input: Number) {
   require @has(input)
   claim digit_count(input.coefficient.value()) <= @digits()
+  claim if @exponents().min is some(least) {
+    input.value() == 0 or input.value().abs() >= unit(least)
+  }
+
+  claim if @exponents().max is some(most) { input.value().abs() < unit(most + 1) }
 
   number.zeros_add_digits(input.coefficient.value(), input.exponent - lowest_place)
 }
@@ -41,19 +52,25 @@ proof fn whole_steps_apart(fewer: Int, more: Int, step: Int) {
   claim fewer * step + step <= more * step
 }
 
-// Returns none if no number from `from` to `to` fits in that many digits.
-pub fn Domain.between(from: Number, to: Number, digits: Digits) -> Domain? {
+// Returns none if no number from `from` to `to` fits those digits and exponents.
+pub fn Domain.between(
+  from: Number,
+  to: Number,
+  digits: Digits,
+  exponents: Exponents = Exponents {},
+) -> Domain? {
   claim if result is some(domain) {
     from.value() <= domain.low.value()
       and domain.high.value() <= to.value()
       and domain.digits() == digits
+      and domain.exponents() == exponents
   }
 
-  // No number from `from` to `to` that the keypad could show is left out.
+  // No number from `from` to `to` that could be keyed in is left out.
   claim every input: Number {
     if result is some(domain)
         and from.value() <= input.value() <= to.value()
-        and input.exponent == domain.keypad.place_for(input.value()) {
+        and can_key(domain.keypad, input) {
       domain.has(input)
     }
   }
@@ -61,31 +78,52 @@ pub fn Domain.between(from: Number, to: Number, digits: Digits) -> Domain? {
   // Without a finest place, there would be no end of ever smaller inputs next to zero.
   smallest = min(0, min(from.first_place(), to.first_place()))
   finest_place = max(smallest - 2 * digits, -max_written_exponent)
-  keypad = Display { digits, finest_place }
-  low = Display { ..keypad, rounding: :ceiling }.show(from)
-  high = Display { ..keypad, rounding: :floor }.show(to)
-  prove every input: Number {
-    if from.value() <= input.value() <= to.value()
-        and input.exponent == keypad.place_for(input.value()) {
-      low.value() <= input.value() <= high.value()
-    }
-  } by {
-    if from.value() <= input.value() <= to.value()
-        and input.exponent == keypad.place_for(input.value()) {
-      Display { ..keypad, rounding: :ceiling }.never_passes(from.value(), input)
-      Display { ..keypad, rounding: :floor }.never_passes(to.value(), input)
-    }
-  }
-
+  keypad = Display { digits, finest_place, exponents }
+  low = try key_toward(keypad, from, :ceiling)
+  high = try key_toward(keypad, to, :floor)
   if low.compare(high) <= 0 { Domain { low, high, keypad } } else { none }
 }
 
-// Rounds a number to the nearest input, or returns none if that's out of range.
+// The nearest number that can be keyed in, from this one up or from this one down.
+fn key_toward(keypad: Display, number: Number, direction: Round) -> Number? {
+  require direction is :ceiling | :floor
+
+  spec is_upward = direction is :ceiling
+  claim if result is some(key) {
+    can_key(keypad, key)
+      and if is_upward { number.value() <= key.value() } else { key.value() <= number.value() }
+  }
+
+  claim every other: Number {
+    if can_key(keypad, other) and is_upward and number.value() <= other.value() {
+      result is some(key) and key.value() <= other.value()
+    } else if can_key(keypad, other) and not is_upward and other.value() <= number.value() {
+      result is some(key) and other.value() <= key.value()
+    }
+  }
+
+  rounded = Display { ..keypad, rounding: direction }.show(number)
+  is_toward_zero = rounded.is_negative() == (direction is :ceiling)
+  match keypad.exponents.fit(rounded) {
+    :zero | :within => rounded
+    :too_small if is_toward_zero => keypad.show(Number(0))
+    :too_small => keypad.show(keypad.exponents.smallest_like(rounded))
+    :too_large if is_toward_zero => keypad.largest_like(rounded)
+    :too_large => none
+  }
+}
+
+// Rounds a number to the keypad's digits, or returns none if that's outside the range or the
+// exponents.
 pub fn Domain.admit(self, number: Number) -> Number? {
   claim if result is some(found) { @has(found) }
 
   input = @keypad.show(number)
-  if @low.compare(input) <= 0 and input.compare(@high) <= 0 { input } else { none }
+  if @spans(input) and @keypad.exponents.fit(input) is :zero | :within { input } else { none }
+}
+
+fn Domain.spans(self, number: Number) -> Bool {
+  @low.compare(number) <= 0 and number.compare(@high) <= 0
 }
 
 // The input that has exactly this number's value, if there is one.
@@ -111,16 +149,10 @@ pub fn Domain.after(self, input: Number) -> Number? {
   } by {
     if @has(input) and @has(above) and input.value() < above.value() {
       @has_no_finer_step(input, above)
-      upward = Display { ..@keypad, rounding: :ceiling }
-      nudged_value = input.value() + unit(@keypad.finest_place)
-      upward.never_passes(nudged_value, above)
-      @keypad.never_passes(upward.rounded(nudged_value), input)
-      @keypad.never_passes(upward.rounded(nudged_value), above)
     }
   }
 
-  nudged = input.add(Number(1, @keypad.finest_place))
-  @admit(Display { ..@keypad, rounding: :ceiling }.round(nudged))
+  @admit(try key_toward(@keypad, input.add(Number(1, @keypad.finest_place)), :ceiling))
 }
 
 // Picks an input at random, or returns none if the pick was out of range.
@@ -132,12 +164,17 @@ pub fn Domain.anywhere(self, edit rng: Rng) -> Number? {
 // climb a broad slope and comb through the closest neighbors. It goes on to the last place, or a
 // long search would run out of steps.
 pub fn Domain.near(self, input: Number, edit rng: Rng) -> Number? {
-  finest = if input.is_zero() { @keypad.finest_place } else { @keypad.last_place(input) }
+  finest = if input.is_zero() { @smallest_place() } else { @keypad.last_place(input) }
   sign = if rng.below(2) == 0 { -1 } else { 1 }
   first_digit = rng.between(1, 9)
   more_digits = rng.below(@keypad.digits)
   step = random_digits(edit rng, first_digit, more_digits).mul_int(sign)
   @admit(input.add(Number { coefficient: step, exponent: finest }))
+}
+
+// The place of the smallest nonzero number that can be keyed in.
+fn Domain.smallest_place(self) -> Int {
+  max(@keypad.finest_place, @keypad.exponents.min else lowest_place)
 }
 
 fn Domain.by_value(self, edit rng: Rng) -> Number {
@@ -153,7 +190,7 @@ fn Domain.by_magnitude(self, edit rng: Rng) -> Number {
   (end, other) = if takes_low { (@low, @high) } else { (@high, @low) }
   sign = end.coefficient.sign()
   far = end.first_place()
-  near = if other.coefficient.sign() == sign { other.first_place() } else { @keypad.finest_place }
+  near = if other.coefficient.sign() == sign { other.first_place() } else { @smallest_place() }
   first_place = rng.between(min(near, far), max(near, far))
   first_digit = rng.between(1, 9)
   Number {

@@ -1,4 +1,5 @@
 import big { Integer }
+import ./display { Exponents }
 import ./fakes { is_between }
 import ./helpers { SmallPlace, parsed }
 
@@ -114,6 +115,55 @@ test "digits go twice the display's length below the ones, or below a smaller en
   (from, to, least) =
     each(("-500", "900", "0.0001"), ("0", "900", "0.0001"), ("-9", "0.01", "0.000001"))
   expect search_of(from, to, 2).domain.after(Number(0)) == parsed(least)
+}
+
+type LowExponent = Int where -6 <= it <= 0
+type HighExponent = Int where 0 <= it <= 6
+
+test "a search gives all that can be keyed in, and nothing else" (
+  a: (i8, SmallPlace),
+  b: (i8, SmallPlace),
+  least: LowExponent?,
+  most: HighExponent?,
+  seed: Int,
+) {
+  var from = Number(a.0, a.1), to = Number(b.0, b.1)
+  if from.compare(to) > 0 { swap(edit from, edit to) }
+  finest = min(0, min(from.first_place(), to.first_place())) - 2
+  var keys: List<Number> = [Number(0)]
+  for place in max(finest, least else finest)..=(most else 15) {
+    for digit in 1..=9 { keys.extend([Number(digit, place), Number(-digit, place)]) }
+  }
+
+  keys.retain(key => from.compare(key) <= 0 and key.compare(to) <= 0)
+  domain = Domain.between(from, to, 1, Exponents { min: least, max: most })
+  expect (domain is none) == keys.is_empty()
+
+  var search = Search(domain else return, seed)
+  inputs = search.first_inputs(1000)
+  expect inputs.size == keys.size and Set.of(inputs) == Set.of(keys)
+}
+
+fn within_nine(from: Str, to: Str, digits: Int) -> Domain {
+  Domain.between(parsed(from), parsed(to), digits, Exponents { min: -9, max: 9 })
+    else panic("the range is empty")
+}
+
+test "a range's ends move in to what can be keyed in" {
+  (from, to, ends) = each(
+    ("-1e50", "1e50", "-9.99e9 9.99e9"),
+    ("1e-50", "9.999e9", "1.00e-9 9.99e9"),
+    ("-1", "-1e-50", "-1.00 -1.00e-9"),
+    ("-1e-50", "1e-50", "0.00 0.00"),
+  )
+  domain = within_nine(from, to, 3)
+  expect "{domain.low} {domain.high}" == ends
+}
+
+test "picks near zero aren't too small to key in" {
+  domain = within_nine("-1000", "1000", 10)
+  var rng = random.new(1)
+  for _ in 0..100 { expect domain.near(Number(0), edit rng) is not none }
 }
 
 // A blind search would put about 2 of the last 1,000 there.
