@@ -148,3 +148,22 @@ pub fn dawdle(name: Str, slow: Str, delays: [Duration]) -> u8 {
 
   0
 }
+
+// Plays "calc" or "ref" from a list of questions and their replies. A reference's question is "X"
+// or "X DIGITS". Any that isn't listed is answered for y = x.
+pub fn look_up(name: Str, replies: [(Str, Str)]) -> u8 {
+  io.each_stdin_line(line => {
+    text = line.utf8_lossy()
+    (tag, some(question)) = text.cut(' ') else panic("a question has a tag and an input")
+    x = question.cut(' ').0
+    if replies.first_where(((asked, _)) => asked == question or asked == x) is some((_, given)) {
+      io.write_stdout("{tag} {given}\n")
+    } else {
+      io.write_stdout(if name == "ref" { "{tag} {x} {x}\n" } else { "{tag} {x}\n" })
+    }
+  }) catch _ {
+    return 9
+  }
+
+  0
+}

@@ -5,7 +5,7 @@ import random
 import shlex
 import sockets
 import tasks
-import ./display { Digits, Display }
+import ./display { Digits, Display, Exponents, MaxExponent, MinExponent, Overflow }
 import ./domain { Domain }
 import ./hunt { Hunt, window_size }
 import ./inputs { BadLine, Inputs }
@@ -33,12 +33,16 @@ data Options {
   digits: Digits = 10,         // significant digits on the display
   places: Places?,             // show at most this many digits after the point
   rounding: Round = :half_up,  // half_up, half_even, half_down, up, down, ceiling or floor
+  min_exponent: MinExponent?,  // below this exponent, a number underflows to zero
+  max_exponent: MaxExponent?,  // above this exponent, a number overflows
+  overflow: Overflow?,         // what an overflow displays: error (the default) or largest
   max_digits: Digits = 1000,   // the most digits to ask the reference for
   copies: Copies = 4,          // how many processes of each helper to run
   timeout: Timeout = 10s,      // how long to wait for one reply
   top: Size = 20,              // how many errors to list
 }
   where digits <= max_digits, "--max-digits is below --digits",
+    overflow is none or max_exponent is not none, "--overflow needs --max-exponent",
     (from is none) == (to is none), "--from and --to go together",
     file is not none or from is not none, "give a FILE of inputs, or --from and --to"
 
@@ -50,6 +54,7 @@ Options is cli.Cli {
   to as "--to X",
   count as "-n --count",
   rounding as "--rounding MODE",
+  overflow as "--overflow MODE",
   copies as "-j --copies"
 }
 
@@ -59,16 +64,28 @@ fn words_of(line: CommandLine) -> Words {
   shlex.split(line) else panic("its type says that it splits")
 }
 
+fn Options.exponents(self) -> Exponents { Exponents { min: @min_exponent, max: @max_exponent } }
+
 fn Options.rules(self) -> Rules {
   claim result.max_precision == @max_digits
   claim result.display.digits == @digits and result.display.rounding == @rounding
+  claim result.display.exponents.min == @min_exponent
+  claim result.display.exponents.max == @max_exponent
+  claim (result.display.overflow is :largest) == (@overflow is some(:largest))
   claim match @places {
     some(fixed) => result.display.finest_place == -fixed
     none => result.display.finest_place == lowest_place
   }
 
   finest_place = if @places is some(places) { -places } else { lowest_place }
-  display = Display { digits: @digits, rounding: @rounding, finest_place }
+  display = Display {
+    digits: @digits,
+    rounding: @rounding,
+    finest_place,
+    exponents: @exponents(),
+    overflow: @overflow else :error,
+  }
+
   Rules { display, max_precision: @max_digits }
 }
 
@@ -98,8 +115,11 @@ fn Options.search(self) -> Search? {
   claim before random.new(seed) { seed == @seed }
 
   (from, to) = (try @from, try @to)
-  domain = Domain.between(number_of(from), number_of(to), @digits)
-    else fail Refusal { message: "there's no {@digits}-digit number from {from} up to {to}" }
+  domain = Domain.between(number_of(from), number_of(to), @digits, @exponents()) else {
+    within = if @exponents().is_open() { "" } else { " within the display's exponents" }
+    fail Refusal { message: "there's no {@digits}-digit number from {from} up to {to}{within}" }
+  }
+
   Search(domain, @seed)
 }
 

@@ -425,3 +425,199 @@ test "a run that can't begin exits with 2" with scenarios {
     }
   })
 }
+
+// Runs the command on these inputs, with helpers that reply as `fakes.look_up` does.
+fn expect_report(
+  options: Str,
+  inputs: Str,
+  exit_code: Int,
+  stdout: Str,
+  answers: [(Str, Str)] = [],
+  bounds: [(Str, Str)] = [],
+) {
+  scenarios.run(
+    main,
+    autostart: false,
+    other_programs: name => fakes.look_up(name, if name == "ref" { bounds } else { answers }),
+    scene: () => {
+      expect run_command("-c calc -r ref {options} -", input: inputs.replace(" ", "\n"))
+        == CommandResult { exit_code, stdout }
+    },
+  )
+}
+
+test "overflow and underflow can be right" with scenarios {
+  stdout = "6 inputs: 6 right (4 out of range), 0 wrong, 0 undecided, 0 unchecked\n"
+  expect_report(
+    "--digits 3 --min-exponent -9 --max-exponent 9",
+    inputs: "9.994e9 9.995e9 -1e10 9.995e-10 9.994e-10 -1e-50",
+    exit_code: 0,
+    stdout: stdout,
+    answers: [
+      ("9.994e9", "9.99e9"),
+      ("9.995e9", "error"),
+      ("9.995e-10", "1e-9"),
+      ("9.994e-10", "0"),
+      ("-1e-50", "3e-12"),
+    ],
+  )
+}
+
+test "each kind of wrong result has its own table" with scenarios {
+  stdout = """
+    6 inputs: 0 right, 6 wrong, 0 undecided, 0 unchecked
+
+    Wrongly refused or answered (the first 2 of 3)
+    input     shown    correct
+    9.994e9   error    9.99e9
+    -9.995e9  -9.99e9  -overflow
+
+    Wrong, by units in the last place (the worst 2 of 3)
+    units  input      shown  correct
+      100  9.995e-10  0.00   1.00e-9
+        3  2          2.03   2.00
+
+    """
+  expect_report(
+    "--digits 3 --min-exponent -9 --max-exponent 9 --top 2",
+    inputs: "9.994e9 2 -9.995e9 5 9.995e-10 1e-12",
+    exit_code: 1,
+    stdout: stdout,
+    answers: [
+      ("9.994e9", "error"),
+      ("2", "2.03"),
+      ("-9.995e9", "-9.99e9"),
+      ("5", "1e10"),
+      ("9.995e-10", "0"),
+      ("1e-12", "1e-9"),
+    ],
+  )
+}
+
+test "an overflow may display the largest number" with scenarios {
+  stdout = """
+    6 inputs: 3 right (2 out of range), 3 wrong, 0 undecided, 0 unchecked
+
+    Wrongly refused or answered (the first 1 of 1)
+    input  shown  correct
+    2000   error  999.99
+
+    Wrong, by units in the last place (the worst 2 of 2)
+     units  input  shown    correct
+    199998  4000   -999.99  999.99
+         9  3000   999.90   999.99
+
+    """
+  expect_report(
+    "--places 2 --max-exponent 2 --overflow largest",
+    inputs: "999.995 -5000 999.994 2000 3000 4000",
+    exit_code: 1,
+    stdout: stdout,
+    answers: [
+      ("999.995", "999.99"),
+      ("-5000", "-1e6"),
+      ("999.994", "999.99"),
+      ("2000", "error"),
+      ("3000", "999.9"),
+      ("4000", "-4000"),
+    ],
+  )
+}
+
+test "bounds that are displayed differently leave an error in doubt" with scenarios {
+  stdout = """
+    8 inputs: 2 right (2 out of range), 0 wrong, 3 undecided, 2 unchecked, 1 refused by both
+
+    Undecided at 16 digits
+    input  shown  low rounds to  high rounds to
+    2      error  -overflow      overflow
+    3      error  9.99e9         overflow
+    5      error  1.23           1.24
+
+    Unchecked
+    input  reason
+    7      the reference said error, but the calculator gave a number
+    8      the reference contradicted its earlier bounds
+
+    """
+  expect_report(
+    "--digits 3 --min-exponent -9 --max-exponent 9 --max-digits 16",
+    inputs: "1 2 3 4 5 6 7 8",
+    exit_code: 3,
+    stdout: stdout,
+    answers: [
+      ("1", "error"),
+      ("2", "error"),
+      ("3", "error"),
+      ("5", "error"),
+      ("6", "error"),
+      ("8", "error"),
+      ("4", "0"),
+      ("7", "1e20"),
+    ],
+    bounds: [
+      ("1 8", "9.9949e9 9.9951e9"),
+      ("1 16", "9.99501e9 9.99502e9"),
+      ("2", "-1e20 1e20"),
+      ("3", "9.9949e9 9.9951e9"),
+      ("4", "-1e-20 1e-20"),
+      ("5", "1.234 1.236"),
+      ("6", "error"),
+      ("7", "error"),
+      ("8 8", "9.9949e9 9.9951e9"),
+      ("8 16", "1e20 1e20"),
+    ],
+  )
+}
+
+test "--min-exponent may be given alone" with scenarios {
+  stdout = """
+    4 inputs: 2 right (1 out of range), 1 wrong, 0 undecided, 1 unchecked
+
+    Wrong, by units in the last place (the worst 1 of 1)
+         units  input              shown        correct
+    1000000000  9.9999999991e-100  0.000000000  1.000000000e-99
+
+    Unchecked
+    input  reason
+    1e200  the calculator said error, but the reference gave bounds
+
+    """
+  expect_report(
+    "--min-exponent -99 --rounding up",
+    inputs: "1e-120 9.9999999991e-100 1e200 1e300",
+    exit_code: 1,
+    stdout: stdout,
+    answers: [("1e-120", "0"), ("9.9999999991e-100", "0"), ("1e200", "error")],
+  )
+}
+
+test "a search keeps within the exponents, but listed inputs needn't" with scenarios {
+  stdout = "57 inputs: 57 right (2 out of range), 0 wrong, 0 undecided, 0 unchecked\n"
+  expect_report(
+    "--digits 1 --min-exponent -1 --max-exponent 1 --from -500 --to 500",
+    inputs: "300 0.05 7.0",
+    exit_code: 0,
+    stdout: stdout,
+  )
+}
+
+test "exponents are refused beyond their limits, or if they leave a range no input" with scenarios {
+  with_tool(() => {
+    expect run_command("-c good -r ref --max-exponent 99 --from 1e100 --to 1e101 -")
+      == refusal("there's no 10-digit number from 1e100 up to 1e101 within the display's exponents")
+    for (options, exit_code) in [
+      ("--min-exponent 0 --max-exponent 0 --overflow error", 0),
+      ("--min-exponent -99999 --max-exponent 99999", 0),
+      ("--min-exponent 1", 2),
+      ("--min-exponent -100000", 2),
+      ("--max-exponent -1", 2),
+      ("--max-exponent 100000", 2),
+      ("--overflow error", 2),
+      ("--overflow largest --min-exponent -9", 2),
+      ("--overflow zero --max-exponent 9", 2),
+    ] {
+      expect run_command("-c good -r ref in {options}").exit_code == exit_code
+    }
+  })
+}
