@@ -122,7 +122,7 @@ pub fn Domain.admit(self, number: Number) -> Number? {
   if @spans(input) and @keypad.exponents.fit(input) is :zero | :within { input } else { none }
 }
 
-fn Domain.spans(self, number: Number) -> Bool {
+pub fn Domain.spans(self, number: Number) -> Bool {
   @low.compare(number) <= 0 and number.compare(@high) <= 0
 }
 
@@ -155,9 +155,22 @@ pub fn Domain.after(self, input: Number) -> Number? {
   @admit(try key_toward(@keypad, input.add(Number(1, @keypad.finest_place)), :ceiling))
 }
 
+// Whether these are both inputs, with no other between them.
+pub fn Domain.are_neighbors(self, low: Number, high: Number) -> Bool {
+  @find(low) is some(input) and @after(input) is some(next) and next.compare(high) == 0
+}
+
 // Picks an input at random, or returns none if the pick was out of range.
 pub fn Domain.anywhere(self, edit rng: Rng) -> Number? {
-  @admit(if rng.below(2) == 0 { @by_value(edit rng) } else { @by_magnitude(edit rng) })
+  @admit(@random_number(@low, @high, edit rng))
+}
+
+// Picks an input from `low` to `high`, or next to one of those if it can't be keyed in. Returns
+// none if the pick missed.
+pub fn Domain.around(self, low: Number, high: Number, edit rng: Rng) -> Number? {
+  number = @random_number(low, high, edit rng)
+  if number.compare(low) < 0 or number.compare(high) > 0 { return none }
+  @admit(try key_toward(@keypad, number, if rng.below(2) == 0 { :floor } else { :ceiling }))
 }
 
 // Picks an input near this one. The step may begin in any of its places, so that a search can both
@@ -177,17 +190,25 @@ fn Domain.smallest_place(self) -> Int {
   max(@keypad.finest_place, @keypad.exponents.min else lowest_place)
 }
 
-fn Domain.by_value(self, edit rng: Rng) -> Number {
-  width = @high.sub(@low)
+fn Domain.random_number(self, low: Number, high: Number, edit rng: Rng) -> Number {
+  if rng.below(2) == 0 {
+    @by_value(low, high, edit rng)
+  } else {
+    @by_magnitude(low, high, edit rng)
+  }
+}
+
+fn Domain.by_value(self, low: Number, high: Number, edit rng: Rng) -> Number {
+  width = high.sub(low)
   digits = @keypad.digits + 2
   coefficient = width.coefficient.mul(random_digits(edit rng, 0, digits))
-  @low.add(Number { coefficient, exponent: width.exponent - digits })
+  low.add(Number { coefficient, exponent: width.exponent - digits })
 }
 
 // Gives each power of ten the same chance, since `by_value` nearly always picks from the largest.
-fn Domain.by_magnitude(self, edit rng: Rng) -> Number {
-  takes_low = @high.is_zero() or not @low.is_zero() and rng.below(2) == 0
-  (end, other) = if takes_low { (@low, @high) } else { (@high, @low) }
+fn Domain.by_magnitude(self, low: Number, high: Number, edit rng: Rng) -> Number {
+  takes_low = high.is_zero() or not low.is_zero() and rng.below(2) == 0
+  (end, other) = if takes_low { (low, high) } else { (high, low) }
   sign = end.coefficient.sign()
   far = end.first_place()
   near = if other.coefficient.sign() == sign { other.first_place() } else { @smallest_place() }

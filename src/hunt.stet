@@ -161,7 +161,7 @@ fn Hunt.record_oldest(edit self) -> Bool {
   trial = @window.first() else return false
   :done(outcome) = trial.stage else return false
   @findings.record(trial.input, outcome)
-  if outcome is :right(settled) | :wrong(settled) { @inputs.learn(trial.input, settled.miss) }
+  @inputs.learn(trial.input, outcome, @rules.display)
   _ = @window.pop_front()
   @window_start += 1
   true

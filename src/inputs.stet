@@ -1,7 +1,8 @@
 // Where a run's inputs come from.
+import ./display { Display }
 import ./number { Number }
 import ./search { Search }
-import ./verdict { Miss }
+import ./trial { Outcome }
 
 pub data BadLine { line_number: Int }
 
@@ -132,8 +133,18 @@ pub fn Inputs.next(edit self) -> Number? {
   input
 }
 
-pub fn Inputs.learn(edit self, input: Number, miss: Miss) {
+// Steers the search. Only a result whose error was measured can draw picks to its neighbors.
+pub fn Inputs.learn(edit self, input: Number, outcome: Outcome, display: Display) {
   claim identical(self, Inputs { ..old self, search: @search })
 
-  if edit @search is some(search) { search.learn(input, miss) }
+  edit search = @search else return
+  match outcome {
+    :right(settled) | :wrong(settled) => {
+      search.learn(input, settled.miss)
+      search.learn_bounds(input, settled.bounds, display)
+    }
+    :out_of_range(bounds) | :unitless(_, bounds) | :undecided(_, bounds) =>
+      search.learn_bounds(input, bounds, display)
+    :both_refused | :unchecked(_) => search.learn_bounds(input, none, display)
+  }
 }

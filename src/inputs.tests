@@ -1,4 +1,9 @@
+import ./display { Exponents, Overflow }
 import ./domain { Domain }
+import ./fakes { is_between }
+import ./helpers { parsed }
+import ./trial { Rules, Trial }
+import ./verdict { Bounds }
 
 test "listed inputs come first, as they are, and don't count toward the generated ones" {
   listed = parse_list("1.{"0".repeat(29_998)}1\n2.50\n2.50\n-7e99999\n1")
@@ -39,6 +44,33 @@ test "a search gives the values that aren't listed, however those are spelled" (
     expect found is not none
     if found is some(at) { _ = unlisted.remove(at) }
   }
+}
+
+test "inputs don't gather near a result that's out of range, or has no units" {
+  (overflow, answer, exact, is_lead) = each(
+    (Overflow.error, "3e-12", "1e-50", false),
+    (Overflow.error, "1e20", "1e50", false),
+    (Overflow.largest, "1e20", "1e50", false),
+    (Overflow.error, "1e20", "5", false),
+    (Overflow.error, "5", "1e50", false),
+    (Overflow.largest, "5", "1e50", true),
+    (Overflow.error, "5", "1e-50", true),
+  )
+  display = Display { digits: 10, exponents: Exponents { min: -9, max: 9 }, overflow }
+  rules = Rules { display, max_precision: 10 }
+  var trial = Trial(Number(1_234_567_890))
+  trial.advance(:answer(parsed(answer)), rules)
+  trial.advance(:bounds(Bounds { low: parsed(exact), high: parsed(exact) }), rules)
+  :done(outcome) = trial.stage else panic("the first question was at the limit")
+
+  domain = Domain.between(Number(0), Number(9, 9), 10) else panic("the range isn't empty")
+  var inputs = Inputs([], Search(domain, 1), 400), nearby = 0
+  inputs.learn(trial.input, outcome, display)
+  while inputs.next() is some(input) {
+    if is_between(input, 1_234_000_000, 1_235_000_000) { nearby += 1 }
+  }
+
+  expect if is_lead { nearby > 50 } else { nearby == 0 }
 }
 
 table Ending | text: Str {

@@ -1,14 +1,19 @@
-// Chooses new inputs: about half of them near the worst errors so far, and the rest anywhere.
+// Chooses new inputs: about half of them near the worst errors so far, and the rest anywhere. A few
+// go to finding where the correct answer overflows or underflows.
 import random { Rng }
 import ./display { Display }
 import ./domain { Domain }
+import ./edge { Edge }
 import ./number { Number }
-import ./verdict { Miss }
+import ./verdict { Bounds, Miss }
 
 // After this many random picks that are used or out of range, the domain is probably nearly spent.
 const max_picks = 20
 
 const max_leads = 16
+
+// An edge that's being closed in on gets about one in this many inputs.
+const inputs_per_edge_pick = 8
 
 // A region's inputs have the same sign, magnitude and first digit. Each has one lead at most, or
 // the neighbors of a single bad input would soon crowd out every other weak spot.
@@ -19,8 +24,9 @@ data Lead { region: Number, input: Number, miss: Miss }
 pub type Search {
   domain: Domain,
   rng: Rng,
-  landmarks: List<Number>,    // Those that are left to try, last first.
-  leads: List<Lead> = [],     // worst first
+  landmarks: List<Number>,  // Those that are left to try, last first.
+  leads: List<Lead> = [],   // worst first
+  edges: List<Edge> = [Edge(:overflow), Edge(:underflow)],
   used: Set<Number> = Set(),  // returned or skipped
   sweep: Number?,             // Every input below this one is used. It's none once they all are.
 }
@@ -73,6 +79,14 @@ pub fn Search.learn(edit self, input: Number, miss: Miss) {
   @leads.truncate(max_leads)
 }
 
+// Notes whether the correct answer at an input overflows or underflows, if it has bounds.
+pub fn Search.learn_bounds(edit self, input: Number, bounds: read Bounds?, display: Display) {
+  claim identical(@used, old @used)
+
+  if display.exponents.is_open() or not @domain.spans(input) { return }
+  for edit edge in @edges { edge.learn(input, bounds, display, @domain) }
+}
+
 // Keeps the search from returning this number's value, however it's spelled.
 pub fn Search.skip(edit self, number: Number) {
   claim every input: Number {
@@ -108,6 +122,7 @@ pub fn Search.next(edit self) -> Number? {
     if @used.add(input) { return input }
   }
 
+  if @pick_at_edge() is some(input) and @used.add(input) { return input }
   for _ in 0..max_picks {
     if @pick() is some(input) and @used.add(input) { return input }
   }
@@ -115,6 +130,18 @@ pub fn Search.next(edit self) -> Number? {
   while @sweep.take() is some(input) {
     @sweep = @domain.after(input)
     if @used.add(input) { return input }
+  }
+
+  none
+}
+
+fn Search.pick_at_edge(edit self) -> Number? {
+  claim if result is some(picked) { @domain.has(picked) }
+
+  for edit edge in @edges {
+    if edge.wants_inputs() and @rng.below(inputs_per_edge_pick) == 0 {
+      return edge.pick(@domain, @used, edit @rng)
+    }
   }
 
   none

@@ -15,7 +15,7 @@ fn Rules.can_judge(self, answer: Number?) -> Bool {
   answer is not none or @display.exponents.max is not none
 }
 
-pub data Settled { answer: Number, correct: Number, miss: Miss }
+pub data Settled { answer: Number, correct: Number, bounds: Bounds, miss: Miss }
 
 // Here and in a stage, `answer` is none if the calculator said "error".
 pub type Outcome =
@@ -120,6 +120,7 @@ spec fn is_justified(
       and (next is :done(:right(_))) == (shown == correct)
       and not (shown == correct and bounds.leave_range_of(display))
       and calculated == found.answer
+      and found.bounds == bounds
       and correct == found.correct.value()
       and found.miss.measures(display, found.answer.value(), found.correct.value(), bounds)
     :done(:out_of_range(last)) =>
@@ -191,7 +192,7 @@ fn after_reference(
 fn settle(display: Display, calculated: Number?, bounds: Bounds, agreed: Number?) -> Settled? {
   answer = try calculated
   correct = try agreed
-  Settled { answer, correct, miss: try measure(display, answer, correct, bounds) }
+  Settled { answer, correct, bounds, miss: try measure(display, answer, correct, bounds) }
 }
 
 fn unchecked(take reason: Text) -> Stage { :done(:unchecked(reason)) }
