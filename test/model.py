@@ -32,10 +32,16 @@ def bounds(truth, digits):
     return [Context(prec=digits, rounding=side).plus(truth) for side in sides]
 
 
-def serve():
+def is_refused(index):
+    return index % 17 == 0
+
+
+def serve(may_refuse):
     for line in sys.stdin:
         tag, index, *precision = line.split()
         truth, answer = case(int(index))
+        if may_refuse and is_refused(int(index)):
+            answer = "error"
         print(tag, *(bounds(truth, int(precision[0])) if precision else [answer]), flush=True)
 
 
@@ -44,51 +50,84 @@ def last_place(number, places):
     return Decimal(1).scaleb(place if places is None else max(place, -places))
 
 
-def expected_rows(mode, places):
-    def show(number):
+def expected_rows(mode, places, least, most, overflow):
+    def rounded(number):
         rounding = f"ROUND_{mode.upper()}"
         return number.quantize(last_place(number, places), rounding, Context(prec=500))
 
-    wrong, undecided = [], []
+    def show(exact):
+        number = rounded(exact)
+        if number and least is not None and number.adjusted() < least:
+            return Decimal(0)
+        if number and most is not None and number.adjusted() > most:
+            if overflow != "largest":
+                return "-overflow" if number < 0 else "overflow"
+            top = Decimal(10) ** most
+            return (10 * top - last_place(top, places)).copy_sign(number)
+        return number
+
+    out_of_range, unitless, wrong, undecided = 0, [], [], []
     for index in range(CASES):
         truth, answer = case(index)
         low, high = map(show, bounds(truth, MAX_DIGITS))
         shown, correct = show(answer), show(truth)
+        if isinstance(shown, str) or most is not None and is_refused(index):
+            shown = "error"
         if low != high:
             undecided.append([index, shown, low, high])
-        elif shown != correct:
+        elif isinstance(shown, str) != isinstance(correct, str):
+            unitless.append([index, shown, correct])
+        elif shown not in [correct, "error"]:
             units = abs(shown - correct) / last_place(correct, places)
             wrong.append([units.to_integral_value(decimal.ROUND_UP), index, shown, correct])
-    return wrong, undecided
+        else:
+            asked = (bounds(truth, digits) for digits in [9, 18, 36, MAX_DIGITS])
+            last = next(pair for pair in asked if show(pair[0]) == show(pair[1]))
+            out_of_range += any(show(bound) != rounded(bound) for bound in last)
+    return out_of_range, unitless, wrong, undecided
 
 
-def rows(section):
-    return [[Decimal(cell) for cell in line.split()] for line in section.splitlines()[2:]]
+def rows(report, title):
+    return [[cell if cell[-1].isalpha() else Decimal(cell) for cell in line.split()]
+            for section in report.split("\n\n") if section.startswith(title)
+            for line in section.splitlines()[2:]]
 
 
-def check(mode, places):
-    helper = shlex.join([sys.executable, __file__, "serve"])
+def check(mode, places, least=None, most=None, overflow=None):
+    helper = shlex.join([sys.executable, __file__, "serve" if most is None else "refuse"])
     options = f"--digits {DIGITS} --max-digits {MAX_DIGITS} --rounding {mode} --top {CASES} -j 3"
-    if places is not None:
-        options += f" --places {places}"
+    for name, value in [
+            ("places", places), ("min-exponent", least), ("max-exponent", most),
+            ("overflow", overflow)]:
+        if value is not None:
+            options += f" --{name} {value}"
     run = subprocess.run(
         [os.environ["PROGRAM"], "-c", helper, "-r", helper, "-", *options.split()],
         input="\n".join(map(str, range(CASES))), capture_output=True, text=True, timeout=120)
     assert (run.returncode, run.stderr) == (1, ""), run
 
-    wrong, undecided = expected_rows(mode, places)
-    right = CASES - len(wrong) - len(undecided)
-    summary, wrong_section, undecided_section = run.stdout.split("\n\n")
-    assert summary == (f"{CASES:,} inputs: {right:,} right, {len(wrong):,} wrong, "
+    out_of_range, unitless, wrong, undecided = expected_rows(mode, places, least, most, overflow)
+    wrong_count = len(unitless) + len(wrong)
+    right = f"{CASES - wrong_count - len(undecided):,} right"
+    if out_of_range:
+        right += f" ({out_of_range:,} out of range)"
+    summary, *sections = run.stdout.split("\n\n")
+    assert summary == (f"{CASES:,} inputs: {right}, {wrong_count:,} wrong, "
                        f"{len(undecided):,} undecided, 0 unchecked"), (options, summary)
-    assert sorted(rows(wrong_section)) == sorted(wrong), options
-    assert [row[0] for row in rows(wrong_section)] == [row[0] for row in sorted(wrong)[::-1]], options
-    assert rows(undecided_section) == undecided, options
+    assert len(sections) == sum(map(bool, [unitless, wrong, undecided])), options
+    assert rows(run.stdout, "Wrongly") == unitless, options
+    ranking = rows(run.stdout, "Wrong,")
+    assert sorted(ranking) == sorted(wrong), options
+    assert [row[0] for row in ranking] == [row[0] for row in sorted(wrong)[::-1]], options
+    assert rows(run.stdout, "Undecided") == undecided, options
 
 
-if sys.argv[1:] == ["serve"]:
-    serve()
+if sys.argv[1:]:
+    serve(may_refuse=sys.argv[1] == "refuse")
 else:
     for mode in ["half_up", "half_even", "half_down", "up", "down", "ceiling", "floor"]:
         check(mode, places=None)
         check(mode, places=2)
+        check(mode, places=None, least=-3, most=4)
+        check(mode, places=2, least=-1, most=0, overflow="largest")
+        check(mode, places=None, most=5, overflow="largest")
