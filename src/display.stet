@@ -1,7 +1,7 @@
 // What a calculator's display makes of an exact number.
 part proofs/display
 
-import big { is_rounded_quotient, power }
+import big { Integer, is_rounded_quotient, power }
 import ./number {
   Number, Place, digit_count, lowest_place, max_written_exponent, place_ratio, unit, with_point,
 }
@@ -47,12 +47,6 @@ pub fn Exponents.fit(self, number: Number) -> Fit {
   if @max is some(most) and number.first_place() > most { :too_large } else { :within }
 }
 
-// The nonzero number nearest to zero that's within the exponents and has this one's sign.
-pub fn Exponents.smallest_like(self, number: Number) -> Number {
-  min_exponent = @min else panic("only a smallest exponent makes a number too small")
-  Number(if number.is_negative() { -1 } else { 1 }, min_exponent)
-}
-
 // The value that's displayed for an exact one, or none for "error".
 pub spec fn Display.displayed(self, value: Int) -> Int? {
   rounded = @rounded(value)
@@ -63,6 +57,12 @@ pub spec fn Display.displayed(self, value: Int) -> Int? {
   }
 
   rounded
+}
+
+// Whether the number has just the digits that would be shown, and is zero or within the exponents.
+pub spec fn Display.holds(self, number: Number) -> Bool {
+  number.exponent == @place_for(number.value())
+    and @exponents.fit_of(number.value()) is :zero | :within
 }
 
 // Whether a value overflows or underflows.
@@ -143,11 +143,29 @@ pub fn Display.largest_like(self, number: Number) -> Number {
   claim @exponents.max is some(most)
     and result.value()
       == if number.value() < 0 { -@largest_value(most) } else { @largest_value(most) }
+  claim @holds(result)
 
   max_exponent = @exponents.max else panic("only a largest exponent makes a number too large")
   place = max(max_exponent + 1 - @digits, @finest_place)
-  nines = place_ratio(max_exponent + 1, place).sub_int(1)
+  nines = place_ratio(max_exponent + 1, place).sub(Integer.from_int(1))
+  prove nines.value() * unit(place) == @largest_value(max_exponent)
+  proof @largest_fits(max_exponent)
+  proof units_grow(@exponents.min else 0, max_exponent)
   Number { coefficient: if number.is_negative() { nines.neg() } else { nines }, exponent: place }
+}
+
+// The nonzero number nearest to zero that fits the display, with the sign of one that's too small.
+pub fn Display.smallest_like(self, number: Number) -> Number {
+  proved require @finest_place <= number.exponent, @exponents.fit_of(number.value()) is :too_small
+  claim @exponents.min is some(least)
+    and result.value() == if number.value() < 0 { -unit(least) } else { unit(least) }
+  claim @holds(result)
+
+  min_exponent = @exponents.min else panic("only a smallest exponent makes a number too small")
+  proof @smallest_fits(number, min_exponent)
+  proof units_grow(min_exponent, @exponents.max else 0)
+  prove if @exponents.max is some(most) { unit(most + 1) == 10 * unit(most) }
+  @show(Number(if number.is_negative() { -1 } else { 1 }, min_exponent))
 }
 
 // The text of a bound or a correct answer.

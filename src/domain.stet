@@ -11,14 +11,9 @@ pub spec fn Domain.digits(self) -> Int { @keypad.digits }
 
 pub spec fn Domain.exponents(self) -> Exponents { @keypad.exponents }
 
-// Whether the number has just the digits that the keypad would show, and fits its exponents.
-spec fn can_key(keypad: Display, input: Number) -> Bool {
-  input.exponent == keypad.place_for(input.value())
-    and keypad.exponents.fit_of(input.value()) is :zero | :within
-}
-
+// Whether the number is in range, and can be keyed in.
 pub spec fn Domain.has(self, input: Number) -> Bool {
-  @low.value() <= input.value() <= @high.value() and can_key(@keypad, input)
+  @low.value() <= input.value() <= @high.value() and @keypad.holds(input)
 }
 
 pub proof fn Domain.inputs_fit(self, input: Number) {
@@ -44,12 +39,7 @@ proof fn Domain.has_no_finer_step(self, below: Number, above: Number) {
   claim below.value() + unit(@keypad.finest_place) <= above.value()
 
   finest = @keypad.finest_place
-  whole_steps_apart(below.steps_of(finest), above.steps_of(finest), unit(finest))
-}
-
-proof fn whole_steps_apart(fewer: Int, more: Int, step: Int) {
-  require step > 0, fewer * step < more * step
-  claim fewer * step + step <= more * step
+  display.whole_steps_apart(below.steps_of(finest), above.steps_of(finest), unit(finest))
 }
 
 // Returns none if no number from `from` to `to` fits those digits and exponents.
@@ -70,7 +60,7 @@ pub fn Domain.between(
   claim every input: Number {
     if result is some(domain)
         and from.value() <= input.value() <= to.value()
-        and can_key(domain.keypad, input) {
+        and domain.keypad.holds(input) {
       domain.has(input)
     }
   }
@@ -90,15 +80,21 @@ fn key_toward(keypad: Display, number: Number, direction: Round) -> Number? {
 
   spec is_upward = direction is :ceiling
   claim if result is some(key) {
-    can_key(keypad, key)
+    keypad.holds(key)
       and if is_upward { number.value() <= key.value() } else { key.value() <= number.value() }
   }
 
   claim every other: Number {
-    if can_key(keypad, other) and is_upward and number.value() <= other.value() {
+    if keypad.holds(other) and is_upward and number.value() <= other.value() {
       result is some(key) and key.value() <= other.value()
-    } else if can_key(keypad, other) and not is_upward and other.value() <= number.value() {
+    } else if keypad.holds(other) and not is_upward and other.value() <= number.value() {
       result is some(key) and other.value() <= key.value()
+    }
+  } by {
+    if keypad.holds(other) {
+      Display { ..keypad, rounding: direction }.never_passes(number.value(), other)
+      keypad.keeps_what_fits(other)
+      if keypad.exponents.max is some(most) { keypad.nothing_passes_largest(other.value(), most) }
     }
   }
 
@@ -107,7 +103,7 @@ fn key_toward(keypad: Display, number: Number, direction: Round) -> Number? {
   match keypad.exponents.fit(rounded) {
     :zero | :within => rounded
     :too_small if is_toward_zero => keypad.show(Number(0))
-    :too_small => keypad.show(keypad.exponents.smallest_like(rounded))
+    :too_small => keypad.smallest_like(rounded)
     :too_large if is_toward_zero => keypad.largest_like(rounded)
     :too_large => none
   }

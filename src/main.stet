@@ -113,6 +113,11 @@ fn number_of(text: NumberText) -> Number {
 
 fn Options.search(self) -> Search? {
   claim before random.new(seed) { seed == @seed }
+  claim before Search.new(searched, _) {
+    searched.digits() == @digits
+      and searched.exponents().min == @min_exponent
+      and searched.exponents().max == @max_exponent
+  }
 
   (from, to) = (try @from, try @to)
   domain = Domain.between(number_of(from), number_of(to), @digits, @exponents()) else {

@@ -73,7 +73,11 @@ pub fn Number.parse(text: Str) -> Number? {
 
 pub fn Number.is_zero(self) -> Bool { @coefficient.is_zero() }
 
-pub fn Number.is_negative(self) -> Bool { @coefficient.negative }
+pub fn Number.is_negative(self) -> Bool {
+  claim result == (@value() < 0)
+
+  @coefficient.sign() < 0
+}
 
 // The place of the first digit that isn't 0. Zero itself starts in the ones.
 pub fn Number.first_place(self) -> Int {

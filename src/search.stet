@@ -148,6 +148,8 @@ fn Search.pick_at_edge(edit self) -> Number? {
 }
 
 fn Search.pick(edit self) -> Number? {
+  claim if result is some(picked) { @domain.has(picked) }
+
   if @leads.is_empty() or @rng.below(2) == 0 { return @domain.anywhere(edit @rng) }
 
   // The lower of two draws favors the worst leads.

@@ -58,9 +58,8 @@ pub fn judge(display: Display, answer: Number?, bounds: Bounds) -> Verdict {
       (result is :right(_)) == (shown == display.displayed(truth.value()))
     }
   } by {
-    if bounds.low.value() <= truth.value() <= bounds.high.value() {
-      display.keeps_order(bounds.low.value(), truth.value())
-      display.keeps_order(truth.value(), bounds.high.value())
+    if bounds.low.value() <= truth.value() <= bounds.high.value() and bounds.agree_on(display) {
+      display.agrees_between(bounds.low.value(), truth.value(), bounds.high.value())
     }
   }
 

@@ -1,4 +1,5 @@
-// Why a larger number is never displayed as a smaller one, and rounding again changes nothing.
+// Why a larger number is never displayed as a smaller one, rounding again changes nothing, and
+// nothing fits beyond the ends of the exponents.
 part of display
 
 pub proof fn Display.keeps_order(self, low: Int, high: Int) {
@@ -35,6 +36,98 @@ pub proof fn Display.never_passes(self, value: Int, fence: Number) {
 
   @keeps_what_fits(fence)
   @keeps_order(min(value, fence.value()), max(value, fence.value()))
+}
+
+// What's between two values that are displayed alike is displayed that way too.
+pub proof fn Display.agrees_between(self, low: Int, middle: Int, high: Int) {
+  require low <= middle <= high, @displayed(low) == @displayed(high)
+  require @displayed(low) is not none or (low < 0) == (high < 0)
+  claim @displayed(middle) == @displayed(low)
+
+  @keeps_order(low, middle)
+  @keeps_order(middle, high)
+  @keeps_sign(low)
+  @keeps_sign(high)
+  if @exponents.max is some(most) {
+    @largest_fits(most)
+    @nothing_passes_largest(middle, most)
+    if @exponents.min is some(least) { units_grow(least, most) }
+  }
+}
+
+proof fn Display.keeps_sign(self, value: Int) {
+  claim if value < 0 { @rounded(value) <= 0 } else { @rounded(value) >= 0 }
+}
+
+pub proof fn Display.largest_fits(self, most: Int) {
+  require @finest_place <= most
+
+  spec largest = @largest_value(most)
+  claim unit(most) <= largest < unit(most + 1)
+  claim @place_for(largest) == max(most + 1 - @digits, @finest_place)
+  claim @place_for(-largest) == @place_for(largest)
+
+  units_grow(max(most + 1 - @digits, @finest_place), most)
+  prove unit(most + 1) == 10 * unit(most)
+  digits_limit_size(largest, most + 1 - lowest_place)
+  if most > lowest_place { digits_limit_size(largest, most - lowest_place) }
+}
+
+pub proof fn Display.nothing_passes_largest(self, value: Int, most: Int) {
+  require @finest_place <= 0 <= most
+  claim @rounded(value).abs() <= @largest_value(most) or @rounded(value).abs() >= unit(most + 1)
+
+  place = @place_for(value)
+  last = max(most + 1 - @digits, @finest_place)
+  @largest_fits(most)
+  digits_limit_size(value, most - lowest_place)
+  if place < last {
+    prove value.abs() <= unit(most)
+    stays_on_its_side(value, place, 1, most, @rounding)
+    stays_on_its_side(value, place, -1, most, @rounding)
+  } else {
+    steps = rounded_steps(value, unit(place), @rounding)
+    falls_short_by_a_unit(steps, place, most + 1, last)
+    falls_short_by_a_unit(-steps, place, most + 1, last)
+  }
+}
+
+proof fn falls_short_by_a_unit(steps: Int, place: Int, fence: Int, finer: Int) {
+  require lowest_place <= finer <= min(place, fence)
+  claim if steps * unit(place) < unit(fence) { steps * unit(place) + unit(finer) <= unit(fence) }
+
+  big.exponents_add(10, place - finer, finer - lowest_place)
+  big.exponents_add(10, fence - finer, finer - lowest_place)
+  if steps * unit(place) < unit(fence) {
+    whole_steps_apart(steps * power(10, place - finer), power(10, fence - finer), unit(finer))
+  }
+}
+
+pub proof fn whole_steps_apart(fewer: Int, more: Int, step: Int) {
+  require step > 0, fewer * step < more * step
+  claim fewer * step + step <= more * step
+}
+
+// If a smaller number fits the digits and the places, so does a 1 in the place `least`.
+pub proof fn Display.smallest_fits(self, smaller: Number, least: Int) {
+  require @finest_place <= smaller.exponent, lowest_place <= least
+  require 0 < smaller.value().abs() < unit(least)
+  claim @rounded(unit(least)) == unit(least) and @rounded(-unit(least)) == -unit(least)
+
+  prove unit(smaller.exponent) <= smaller.value().abs()
+
+  if least <= smaller.exponent { units_grow(least, smaller.exponent) }
+  number.zeros_add_digits(1, least - lowest_place)
+  number.zeros_add_digits(-1, least - lowest_place)
+  stays_on_its_side(unit(least), @place_for(unit(least)), 1, least, @rounding)
+  stays_on_its_side(-unit(least), @place_for(-unit(least)), -1, least, @rounding)
+}
+
+pub proof fn units_grow(finer: Int, coarser: Int) {
+  require lowest_place <= finer <= coarser
+  claim unit(finer) <= unit(coarser)
+
+  big.exponents_add(10, coarser - finer, finer - lowest_place)
 }
 
 proof fn Display.rounds_once(self, value: Int) {
