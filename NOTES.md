@@ -36,8 +36,8 @@
 - A calculator's `error` has no sign, so an answer that overflows to `error` is right even if the
   bounds overflow with the other sign.
 - A number that `--places` rounds to zero hasn't underflowed, so it isn't out of range.
-- A plainly bad answer stays undecided while its bounds round differently. The report shows it
-  beside both rounded bounds.
+- A plainly bad answer stays undecided while its bounds display differently. The report shows it
+  beside both displayed bounds.
 - A helper's command is split into words by a shell's quoting rules, but no shell runs it.
 - Helpers start when they're first needed, and that time counts toward the first `--timeout`. A
   helper with no open question has no time limit, and time that this program spends on other work
@@ -61,12 +61,13 @@
   the worst errors. A pick that's used or out of range is made again. It ends early only if every
   input in the range has been tried.
 - A correctly rounded answer that's outside its bounds still steers the search, behind those that
-  are wrong.
+  are wrong. One that's out of range draws no picks to its neighbors, nor does an error with no units.
 - While a search closes in on overflow or underflow, each takes about an eighth of the inputs, which
   count toward `--count`. It goes by the last bounds of any right, wrong or undecided input in the
   range, listed ones too, where those are both on one side.
 - Where inputs that show neither side lie between the two sides, the search looks around and among
-  them. After 64 in a row it turns to another crossing, if it has seen one, up to 8 crossings.
+  them. After 64 picks that teach it nothing, it turns to another crossing if it has seen one, up to
+  8 crossings.
 - A search skips each listed value, however it's spelled, and that doesn't use up `--count`. So 7,
   7.0 and 70e-1 are one value, as are 0 and -0. A listed 7.04 doesn't rule out 7, even at one digit.
 - No generated digit is more than twice `--digits` places below the first digit of the end that's

@@ -35,7 +35,7 @@ data Options {
   rounding: Round = :half_up,  // half_up, half_even, half_down, up, down, ceiling or floor
   min_exponent: MinExponent?,  // below this exponent, a number underflows to zero
   max_exponent: MaxExponent?,  // above this exponent, a number overflows
-  overflow: Overflow?,         // what an overflow displays: error (the default) or largest
+  overflow: Overflow?,         // what an overflow displays, which is error by default
   max_digits: Digits = 1000,   // the most digits to ask the reference for
   copies: Copies = 4,          // how many processes of each helper to run
   timeout: Timeout = 10s,      // how long to wait for one reply
