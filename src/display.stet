@@ -148,7 +148,6 @@ pub fn Display.largest_like(self, number: Number) -> Number {
   max_exponent = @exponents.max else panic("only a largest exponent makes a number too large")
   place = max(max_exponent + 1 - @digits, @finest_place)
   nines = place_ratio(max_exponent + 1, place).sub(Integer.from_int(1))
-  prove nines.value() * unit(place) == @largest_value(max_exponent)
   proof @largest_fits(max_exponent)
   proof units_grow(@exponents.min else 0, max_exponent)
   Number { coefficient: if number.is_negative() { nines.neg() } else { nines }, exponent: place }
@@ -164,7 +163,6 @@ pub fn Display.smallest_like(self, number: Number) -> Number {
   min_exponent = @exponents.min else panic("only a smallest exponent makes a number too small")
   proof @smallest_fits(number, min_exponent)
   proof units_grow(min_exponent, @exponents.max else 0)
-  prove if @exponents.max is some(most) { unit(most + 1) == 10 * unit(most) }
   @show(Number(if number.is_negative() { -1 } else { 1 }, min_exponent))
 }
 

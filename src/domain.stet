@@ -39,7 +39,12 @@ proof fn Domain.has_no_finer_step(self, below: Number, above: Number) {
   claim below.value() + unit(@keypad.finest_place) <= above.value()
 
   finest = @keypad.finest_place
-  display.whole_steps_apart(below.steps_of(finest), above.steps_of(finest), unit(finest))
+  whole_steps_apart(below.steps_of(finest), above.steps_of(finest), unit(finest))
+}
+
+proof fn whole_steps_apart(fewer: Int, more: Int, step: Int) {
+  require step > 0, fewer * step < more * step
+  claim fewer * step + step <= more * step
 }
 
 // Returns none if no number from `from` to `to` fits those digits and exponents.
@@ -137,6 +142,8 @@ pub fn Domain.find(self, number: Number) -> Number? {
 
 // The next input above this one.
 pub fn Domain.after(self, input: Number) -> Number? {
+  claim if result is some(found) { @has(found) }
+
   // It passes over no input.
   claim every above: Number {
     if @has(input) and @has(above) and input.value() < above.value() {

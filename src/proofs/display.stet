@@ -47,12 +47,7 @@ pub proof fn Display.agrees_between(self, low: Int, middle: Int, high: Int) {
   @keeps_order(low, middle)
   @keeps_order(middle, high)
   @keeps_sign(low)
-  @keeps_sign(high)
-  if @exponents.max is some(most) {
-    @largest_fits(most)
-    @nothing_passes_largest(middle, most)
-    if @exponents.min is some(least) { units_grow(least, most) }
-  }
+  if @exponents.max is some(most) { @nothing_passes_largest(middle, most) }
 }
 
 proof fn Display.keeps_sign(self, value: Int) {
@@ -68,7 +63,6 @@ pub proof fn Display.largest_fits(self, most: Int) {
   claim @place_for(-largest) == @place_for(largest)
 
   units_grow(max(most + 1 - @digits, @finest_place), most)
-  prove unit(most + 1) == 10 * unit(most)
   digits_limit_size(largest, most + 1 - lowest_place)
   if most > lowest_place { digits_limit_size(largest, most - lowest_place) }
 }
@@ -82,7 +76,6 @@ pub proof fn Display.nothing_passes_largest(self, value: Int, most: Int) {
   @largest_fits(most)
   digits_limit_size(value, most - lowest_place)
   if place < last {
-    prove value.abs() <= unit(most)
     stays_on_its_side(value, place, 1, most, @rounding)
     stays_on_its_side(value, place, -1, most, @rounding)
   } else {
@@ -98,14 +91,6 @@ proof fn falls_short_by_a_unit(steps: Int, place: Int, fence: Int, finer: Int) {
 
   big.exponents_add(10, place - finer, finer - lowest_place)
   big.exponents_add(10, fence - finer, finer - lowest_place)
-  if steps * unit(place) < unit(fence) {
-    whole_steps_apart(steps * power(10, place - finer), power(10, fence - finer), unit(finer))
-  }
-}
-
-pub proof fn whole_steps_apart(fewer: Int, more: Int, step: Int) {
-  require step > 0, fewer * step < more * step
-  claim fewer * step + step <= more * step
 }
 
 // If a smaller number fits the digits and the places, so does a 1 in the place `least`.
@@ -114,13 +99,10 @@ pub proof fn Display.smallest_fits(self, smaller: Number, least: Int) {
   require 0 < smaller.value().abs() < unit(least)
   claim @rounded(unit(least)) == unit(least) and @rounded(-unit(least)) == -unit(least)
 
-  prove unit(smaller.exponent) <= smaller.value().abs()
-
   if least <= smaller.exponent { units_grow(least, smaller.exponent) }
   number.zeros_add_digits(1, least - lowest_place)
   number.zeros_add_digits(-1, least - lowest_place)
   stays_on_its_side(unit(least), @place_for(unit(least)), 1, least, @rounding)
-  stays_on_its_side(-unit(least), @place_for(-unit(least)), -1, least, @rounding)
 }
 
 pub proof fn units_grow(finer: Int, coarser: Int) {
