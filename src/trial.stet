@@ -76,7 +76,7 @@ pub fn Trial.advance(edit self, reply: Reply, rules: Rules) {
 
   // A case is set aside despite its bounds only if they contradict earlier ones.
   claim if old @stage is :bounding(calculated, _, before)
-      and rules.can_judge(calculated)
+      and (calculated is not none or rules.display.exponents.max is not none)
       and reply is :bounds(latest) {
     (@stage is :done(:unchecked(_))) == before.any(bounds => bounds.misses(latest))
   }
