@@ -1,11 +1,9 @@
 # Notes
 
 ## Open questions
-- **Is a correct zero on either side of underflow?** It doesn't underflow, but it's displayed as if
-  it did. The search takes it for neither side, so that it looks for where nonzero answers begin.
-- **What should a reference send beyond e±99,999 when the display reaches that far?** No reply is
-  sure to overflow at `--max-exponent 99999`, or can underflow at `--min-exponent -99999`. README.md
-  advises replies that leave such inputs without a verdict.
+- **Should a run pass if its results are all right or tolerated, but the calculator failed along the
+  way?** The ticket for `--tolerance` gives 0 for such results, and doesn't mention failures. Rule 8
+  is kept, so that run exits with 3.
 
 ## Rules that must always hold
 1. A result is called wrong only when both reference bounds display alike, and the calculator shows
@@ -25,6 +23,11 @@
 8. A run in which a calculator's failure was counted never exits with 0, and no failure is counted
    twice.
 9. Every number in a file of inputs, outside its comments, is checked, or the file is refused.
+10. An error of more than `--tolerance` units is never tolerated. Nor is a false or missing `error`,
+    or any error where the correct answer displays zero. A tolerated result is counted neither as
+    right nor as wrong, and is in no table.
+11. The tolerance never changes which inputs are tried, or how many digits the reference is asked
+    for.
 
 ## Other rules
 - The reference is first asked for five digits more than the display's, and then for twice as many
@@ -37,7 +40,9 @@
   bounds overflow with the other sign.
 - A number that `--places` rounds to zero hasn't underflowed, so it isn't out of range.
 - A plainly bad answer stays undecided while its bounds display differently. The report shows it
-  beside both displayed bounds.
+  beside both displayed bounds. So does one that's within the tolerance of both.
+- Where the correct answer isn't zero, the tolerance goes by units alone. So a zero, a wrong sign or
+  a near miss of the largest number can be tolerated. A tolerated result isn't out of range.
 - A helper's command is split into words by a shell's quoting rules, but no shell runs it.
 - Helpers start when they're first needed, and that time counts toward the first `--timeout`. A
   helper with no open question has no time limit, and time that this program spends on other work
@@ -61,10 +66,12 @@
   the worst errors. A pick that's used or out of range is made again. It ends early only if every
   input in the range has been tried.
 - A correctly rounded answer that's outside its bounds still steers the search, behind those that
-  are wrong. One that's out of range draws no picks to its neighbors, nor does an error with no units.
+  are wrong or tolerated. One that's out of range draws no picks to its neighbors, nor does an error
+  with no units.
 - While a search closes in on overflow or underflow, each takes about an eighth of the inputs, which
-  count toward `--count`. It goes by the last bounds of any right, wrong or undecided input in the
-  range, listed ones too, where those are both on one side.
+  count toward `--count`. It goes by the last bounds of any right, tolerated, wrong or undecided
+  input in the range, listed ones too, where those are both on one side.
+- A correct zero is on neither side of underflow, so a search looks for where nonzero answers begin.
 - Where inputs that show neither side lie between the two sides, the search looks around and among
   them. After 64 picks that teach it nothing, it turns to another crossing if it has seen one, up to
   8 crossings.
