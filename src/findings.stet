@@ -1,7 +1,11 @@
 // What a run has found so far.
+import big { Integer }
 import ./number { Number }
-import ./trial { Outcome }
+import ./trial { Outcome, Settled }
 import ./verdict { Bounds, Miss }
+
+// How many units in the last place an error may have, and not be counted as wrong.
+pub type Tolerance = Int where 0 <= it <= 1_000_000
 
 pub data Wrong { input: Number, answer: Number, correct: Number, miss: Miss }
 pub data Unchecked { input: Number, reason: Text }
@@ -10,8 +14,10 @@ pub data Unchecked { input: Number, reason: Text }
 pub data Replies { input: Number, answer: Number?, bounds: Bounds }
 
 pub type Findings {
+  tolerance: Tolerance,  // It's private, since it decides how a result is counted and nothing else.
   pub readonly right: Size = 0,
   pub readonly out_of_range: Size = 0,  // These are in `right` too.
+  pub readonly tolerated: Size = 0,
   pub readonly both_refused: Size = 0,
   pub readonly wrong: List<Wrong> = [],
   pub readonly unitless: List<Replies> = [],  // These are wrong too, by a false or missing "error".
@@ -20,23 +26,31 @@ pub type Findings {
   pub readonly failures: Size = 0,  // the calculator's, apart from those in `unchecked`
 }
 
-pub fn Findings.new() -> Findings { Findings {} }
+pub fn Findings.new(tolerance: Tolerance = 0) -> Findings { Findings { tolerance } }
 
 pub fn Findings.wrong_count(self) -> Int { @wrong.size + @unitless.size }
 
 pub fn Findings.total(self) -> Int {
-  @right + @both_refused + @wrong_count() + @undecided.size + @unchecked.size
+  @right + @tolerated + @both_refused + @wrong_count() + @undecided.size + @unchecked.size
+}
+
+fn Findings.tolerates(self, error: Settled) -> Bool {
+  not error.correct.is_zero() and error.miss.units.compare(Integer.from_int(@tolerance)) <= 0
 }
 
 pub fn Findings.record(edit self, input: Number, outcome: Outcome) {
+  spec is_tolerated = outcome is :wrong(error)
+    and error.correct.value() != 0
+    and error.miss.units.value() <= (old @tolerance)
   claim @total() == (old self).total() + 1
 
   // The outcome is kept with its own input and numbers, and nothing else changes.
   claim @failures == old @failures
   claim @right == old @right + if outcome is :right(_) | :out_of_range(_) { 1 } else { 0 }
   claim @out_of_range == old @out_of_range + if outcome is :out_of_range(_) { 1 } else { 0 }
+  claim @tolerated == old @tolerated + if is_tolerated { 1 } else { 0 }
   claim @wrong
-    == if outcome is :wrong(found) {
+    == if outcome is :wrong(found) and not is_tolerated {
       old @wrong + [Wrong { input, answer: found.answer, correct: found.correct, miss: found.miss }]
     } else {
       old @wrong
@@ -70,6 +84,7 @@ pub fn Findings.record(edit self, input: Number, outcome: Outcome) {
       @out_of_range += 1
     }
     :both_refused => @both_refused += 1
+    :wrong(found) if @tolerates(found) => @tolerated += 1
     :wrong(found) =>
       @wrong.push(Wrong { input, answer: found.answer, correct: found.correct, miss: found.miss })
     :unitless(answer, bounds) => @unitless.push(Replies { input, answer, bounds })
@@ -103,13 +118,13 @@ pub fn Findings.ranked(self) -> List<Wrong> {
 
 // A run in which nothing could be compared doesn't pass.
 pub fn Findings.exit_code(self) -> u8 {
-  claim (result == 0) == (@right > 0 and @right + @both_refused == @total() and @failures == 0)
+  claim (result == 0)
+    == (@right + @tolerated > 0
+      and @right + @tolerated + @both_refused == @total()
+      and @failures == 0)
   claim (result == 1) == (@wrong.size > 0 or @unitless.size > 0)
 
   if @wrong_count() > 0 { return 1 }
-  if @right > 0 and @undecided.is_empty() and @unchecked.is_empty() and @failures == 0 {
-    0
-  } else {
-    3
-  }
+  is_open = not @undecided.is_empty() or not @unchecked.is_empty()
+  if @right + @tolerated > 0 and not is_open and @failures == 0 { 0 } else { 3 }
 }

@@ -1,7 +1,7 @@
 // A whole run: the trials that are under way, and the loop that drives them.
 import tasks
 import ./conversation { Paired, Query }
-import ./findings { Findings }
+import ./findings { Findings, Tolerance }
 import ./inputs { Inputs }
 import ./pool { Pool }
 import ./trial { Rules, Trial }
@@ -16,7 +16,7 @@ pub type Hunt {
   inputs: Inputs,
   window: Deque<Trial> = Deque(),
   window_start: Size = 0,  // the position in the run of the window's first trial
-  pub readonly findings: Findings = Findings(),
+  pub readonly findings: Findings,
 }
   // The window holds the latest inputs, each once and just as it was given.
   claim @window_start + @window.size == @inputs.given.size
@@ -40,10 +40,10 @@ pub spec fn Hunt.is_new(self) -> Bool {
   @inputs_tried() == 0 and @findings.total() == 0 and @findings.failures == 0
 }
 
-pub fn Hunt.new(rules: Rules, take inputs: Inputs) -> Hunt {
+pub fn Hunt.new(rules: Rules, take inputs: Inputs, tolerance: Tolerance) -> Hunt {
   proved require inputs.given.is_empty()
 
-  Hunt { rules, inputs }
+  Hunt { rules, inputs, findings: Findings(tolerance) }
 }
 
 // Checks inputs until there are none left, or the task is canceled.

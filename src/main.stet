@@ -7,6 +7,7 @@ import sockets
 import tasks
 import ./display { Digits, Display, Exponents, MaxExponent, MinExponent, Overflow }
 import ./domain { Domain }
+import ./findings { Tolerance }
 import ./hunt { Hunt, window_size }
 import ./inputs { BadLine, Inputs }
 import ./number { Number, lowest_place, max_written_exponent }
@@ -36,6 +37,7 @@ data Options {
   min_exponent: MinExponent?,  // below this exponent, a number underflows to zero
   max_exponent: MaxExponent?,  // above this exponent, a number overflows
   overflow: Overflow?,         // what an overflow displays, which is error by default
+  tolerance: Tolerance = 0,    // tolerate errors of up to this many units in the last place
   max_digits: Digits = 1000,   // the most digits to ask the reference for
   copies: Copies = 4,          // how many processes of each helper to run
   timeout: Timeout = 10s,      // how long to wait for one reply
@@ -153,10 +155,10 @@ fn hunt_and_report(options: Options, edit hunt: Hunt) -> u8 {
     hunt.findings.failures == finished.failed_calculators.size
   }
 
-  // A run passes only if something was right, no failure was counted, and nothing was wrong,
-  // undecided or unchecked.
+  // A run passes only if something was right or tolerated, no failure was counted, and nothing was
+  // wrong, undecided or unchecked.
   claim if result == 0 {
-    hunt.findings.right > 0
+    hunt.findings.right + hunt.findings.tolerated > 0
       and hunt.findings.failures == 0
       and hunt.findings.wrong.is_empty()
       and hunt.findings.unitless.is_empty()
@@ -187,7 +189,8 @@ fn hunt_and_report(options: Options, edit hunt: Hunt) -> u8 {
 
 fn main() -> u8 {
   options = cli.read<Options>("lastdigit") catch e { return cli.report(e) }
-  var hunt = Hunt(options.rules(), gather_inputs(options) catch e { return complain(e.message) })
+  gathered = gather_inputs(options) catch e { return complain(e.message) }
+  var hunt = Hunt(options.rules(), gathered, options.tolerance)
   (exit_code, received) =
     sockets.until_signal([:int, :term, :hup], 1m, () => hunt_and_report(options, edit hunt))
 

@@ -31,6 +31,7 @@ fn summary(findings: Findings) -> Text {
     line.add(" ({findings.out_of_range.with_commas()} out of range)")
   }
 
+  if findings.tolerated > 0 { line.add(", {findings.tolerated.with_commas()} tolerated") }
   line.add(", {findings.wrong_count().with_commas()} wrong")
   line.add(", {findings.undecided.size.with_commas()} undecided")
   line.add(", {findings.unchecked.size.with_commas()} unchecked")

@@ -72,6 +72,42 @@ test "the calculator's failures get the second line, and turn an exit code of 0 
     == ["The calculator also failed {times}, and was replaced.", ""]
 }
 
+test "a tolerated result passes, unless the calculator also failed" {
+  var findings = Findings(tolerance: 1)
+  for _ in 0..1200 { findings.check("4", "2.01", "2", "2") }
+  expect findings.exit_code() == 0
+  findings.record_failures(1)
+  expect findings.exit_code() == 3
+  expect render(findings, rules, 20) == """
+    1,200 inputs: 0 right, 1,200 tolerated, 0 wrong, 0 undecided, 0 unchecked
+    The calculator also failed 1 time, and was replaced.
+
+    """
+}
+
+test "an error is tolerated up to the very limit, on either side, and no further" {
+  wide = Rules { display: Display { digits: 10 }, max_precision: 10 }
+  (answer, tolerated) = each(
+    ("1.001000000", 1),
+    ("0.9990000000", 1),
+    ("1.001000001", 0),
+    ("0.9989999999", 0),   // a tenth of a unit too many
+    ("18446744074.7", 0),  // more units than an Int holds
+    ("-1e99999", 0),
+  )
+  var findings = Findings(tolerance: 1_000_000)
+  findings.check("1", answer, "1", "1", wide)
+  expect (findings.tolerated, findings.wrong_count()) == (tolerated, 1 - tolerated)
+}
+
+test "a correct answer that's rounded to zero gets no tolerance" {
+  fixed = Rules { ..rules, display: Display { digits: 3, finest_place: -2 } }
+  (exact, answer, tolerated) = each(("0.004", "0.01", 0), ("-0.004", "0.01", 0), ("0.005", "0", 1))
+  var findings = Findings(tolerance: 5)
+  findings.check("1", answer, exact, exact, fixed)
+  expect (findings.tolerated, findings.wrong_count()) == (tolerated, 1 - tolerated)
+}
+
 test "a zero keeps its exponent as an input, but not on the display" {
   ten = Rules { display: Display { digits: 10 }, max_precision: 10 }
   var findings = Findings()

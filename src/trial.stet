@@ -20,8 +20,8 @@ pub data Settled { answer: Number, correct: Number, bounds: Bounds, miss: Miss }
 // Here and in a stage, `answer` is none if the calculator said "error".
 pub type Outcome =
   | right(Settled)
-  | out_of_range(Bounds)  // It's right, and a bound overflows or underflows.
-  | wrong(Settled)
+  | out_of_range(Bounds)                       // It's right, and a bound overflows or underflows.
+  | wrong(Settled)                             // It may yet be counted as tolerated.
   | unitless(answer: Number?, bounds: Bounds)  // It's wrong, by a false or missing "error".
   | undecided(answer: Number?, bounds: Bounds)
   | both_refused     // Both helpers said "error".
