@@ -754,6 +754,23 @@ test "a tolerance of 0, which is the default, tolerates nothing" with scenarios 
   )
 }
 
+// The weak spot's errors are all of 2 units, so blind picks would give about 6 tolerated results.
+test "a search steers toward tolerated errors, and asks what it would without them" with scenarios {
+  with_tool(() => {
+    command = "-c weak -r loose - -j 1 --digits 4 --max-digits 40 --from 0.001 --to 1000 -n 600"
+    input = "7\n6.4\n"  // 1 / 6.4 is a tie, whose bounds are displayed one unit apart.
+    expect run_command(command, input: input).exit_code == 1
+    report = run_command("{command} --tolerance {each(2, 1_000_000)}", input: input).stdout
+    expect report.contains(" tolerated, 0 wrong, ")
+
+    // Each run starts one calculator, and then one reference.
+    expect Exec.stdin_of(2) == Exec.stdin_of(0)
+    expect Exec.stdin_of(3) == Exec.stdin_of(1)
+    expect Exec.stdin_of(2).count(" 7.") > 50
+    expect Exec.stdin_of(3).contains(" 6.4 40\n")
+  })
+}
+
 test "a tolerance has to be a whole number from 0 to 1,000,000" with scenarios {
   with_tool(() => {
     for value in ["1000001", "-1", "1.5", "one", "''", "18446744073709551617"] {

@@ -50,7 +50,7 @@ def last_place(number, places):
     return Decimal(1).scaleb(place if places is None else max(place, -places))
 
 
-def expected_rows(mode, places, least, most, overflow):
+def expected_rows(mode, places, least, most, overflow, tolerance):
     def rounded(number):
         rounding = f"ROUND_{mode.upper()}"
         return number.quantize(last_place(number, places), rounding, Context(prec=500))
@@ -66,7 +66,7 @@ def expected_rows(mode, places, least, most, overflow):
             return (10 * top - last_place(top, places)).copy_sign(number)
         return number
 
-    out_of_range, unitless, wrong, undecided = 0, [], [], []
+    out_of_range, tolerated, unitless, wrong, undecided = 0, 0, [], [], []
     for index in range(CASES):
         truth, answer = case(index)
         low, high = map(show, bounds(truth, MAX_DIGITS))
@@ -79,12 +79,15 @@ def expected_rows(mode, places, least, most, overflow):
             unitless.append([index, shown, correct])
         elif shown not in [correct, "error"]:
             units = abs(shown - correct) / last_place(correct, places)
-            wrong.append([units.to_integral_value(decimal.ROUND_UP), index, shown, correct])
+            if correct != 0 and units <= tolerance:
+                tolerated += 1
+            else:
+                wrong.append([units.to_integral_value(decimal.ROUND_UP), index, shown, correct])
         else:
             asked = (bounds(truth, digits) for digits in [9, 18, 36, MAX_DIGITS])
             last = next(pair for pair in asked if show(pair[0]) == show(pair[1]))
             out_of_range += any(show(bound) != rounded(bound) for bound in last)
-    return out_of_range, unitless, wrong, undecided
+    return out_of_range, tolerated, unitless, wrong, undecided
 
 
 def rows(report, title):
@@ -93,12 +96,12 @@ def rows(report, title):
             for line in section.splitlines()[2:]]
 
 
-def check(mode, places, least=None, most=None, overflow=None):
+def check(mode, places, least=None, most=None, overflow=None, tolerance=None):
     helper = shlex.join([sys.executable, __file__, "serve" if most is None else "refuse"])
     options = f"--digits {DIGITS} --max-digits {MAX_DIGITS} --rounding {mode} --top {CASES} -j 3"
     for name, value in [
             ("places", places), ("min-exponent", least), ("max-exponent", most),
-            ("overflow", overflow)]:
+            ("overflow", overflow), ("tolerance", tolerance)]:
         if value is not None:
             options += f" --{name} {value}"
     run = subprocess.run(
@@ -106,11 +109,14 @@ def check(mode, places, least=None, most=None, overflow=None):
         input="\n".join(map(str, range(CASES))), capture_output=True, text=True, timeout=120)
     assert (run.returncode, run.stderr) == (1, ""), run
 
-    out_of_range, unitless, wrong, undecided = expected_rows(mode, places, least, most, overflow)
+    out_of_range, tolerated, unitless, wrong, undecided = expected_rows(
+        mode, places, least, most, overflow, tolerance or 0)
     wrong_count = len(unitless) + len(wrong)
-    right = f"{CASES - wrong_count - len(undecided):,} right"
+    right = f"{CASES - tolerated - wrong_count - len(undecided):,} right"
     if out_of_range:
         right += f" ({out_of_range:,} out of range)"
+    if tolerated:
+        right += f", {tolerated:,} tolerated"
     summary, *sections = run.stdout.split("\n\n")
     assert summary == (f"{CASES:,} inputs: {right}, {wrong_count:,} wrong, "
                        f"{len(undecided):,} undecided, 0 unchecked"), (options, summary)
@@ -131,3 +137,5 @@ else:
         check(mode, places=None, least=-3, most=4)
         check(mode, places=2, least=-1, most=0, overflow="largest")
         check(mode, places=None, most=5, overflow="largest")
+        check(mode, places=None, least=-3, most=4, tolerance=1)
+        check(mode, places=2, least=-1, most=0, overflow="largest", tolerance=30)
