@@ -1,6 +1,8 @@
 // What a run has found so far.
+part proofs/findings
+
 import big { Integer }
-import ./number { Number }
+import ./number { Number, unit }
 import ./trial { Outcome, Settled }
 import ./verdict { Bounds, Miss }
 
@@ -25,8 +27,13 @@ pub type Findings {
   pub readonly unchecked: List<Unchecked> = [],
   pub readonly failures: Size = 0,  // the calculator's, apart from those in `unchecked`
 }
+  claim every method { @tolerance == old @tolerance }
 
-pub fn Findings.new(tolerance: Tolerance = 0) -> Findings { Findings { tolerance } }
+pub fn Findings.new(tolerance: Tolerance = 0) -> Findings {
+  claim result.tolerance == tolerance
+
+  Findings { tolerance }
+}
 
 pub fn Findings.wrong_count(self) -> Int { @wrong.size + @unitless.size }
 
