@@ -1,4 +1,6 @@
 // A whole run: the trials that are under way, and the loop that drives them.
+part proofs/hunt
+
 import tasks
 import ./conversation { Paired, Query }
 import ./findings { Findings, Tolerance }
