@@ -32,10 +32,22 @@ Describe your display with `--digits` (10 by default), `--rounding` (half_up) an
 
 | Exit code | Meaning |
 |-|-|
-| 0 | Every result is right, or was refused by both helpers, and no failure was counted |
+| 0 | Every result is right, tolerated or refused by both helpers, and no failure was counted |
 | 1 | Some result is wrong |
 | 2 | A bad option or file, a helper that can't be started, or a report that can't be written |
 | 3 | None is wrong, but some are undecided or unchecked, the calculator failed, or nothing was compared |
+
+## Tolerating small errors
+With `--tolerance N` (0 to 1,000,000, and 0 by default), a result that would be wrong by at most N
+units is *tolerated*. It's counted as neither right nor wrong, is in no table, and doesn't fail the
+run. With `--tolerance 1`, the first example begins:
+
+    5,000 inputs: 4,585 right, 133 tolerated, 282 wrong, 0 undecided, 0 unchecked
+
+- A false or missing `error` stays wrong, and so does any error where the correct answer displays
+  zero. An undecided or unchecked case stays so too.
+- The same inputs are tried, with the same digits asked of the reference. So a search still steers
+  toward tolerated errors, since worse ones may be near.
 
 ## Overflow and underflow
 `--min-exponent` (-99999 to 0) and `--max-exponent` (0 to 99999) limit the place of a number's first
@@ -58,6 +70,9 @@ number that fits. Here an exp overflows one input too early:
   neighboring inputs between which that changes. **It stops at one pair for overflow and one for
   underflow,** so search each side of a function like cosh separately. At ten digits this takes
   about 2,000 inputs, which is more than the default `--count`.
+- A correct zero is on neither side of underflow, and **an unchecked input shows the search no
+  side.** So with `--min-exponent` alone, if a calculator says `error` for every underflow, that edge
+  isn't searched.
 
 ## Writing helpers
 A helper reads a line, writes a line, **flushes its output**, and goes on until its input ends.
@@ -118,6 +133,12 @@ same units. The proof of that order supposes that any two errors can be compared
 which is only tested. The report's rows of errors are for the inputs at the top of the ranking, in
 its order, and for the first that were recorded with no units.
 
+**Tolerance.** A result is tolerated only if what's shown is within the tolerance of the correct
+answer, in that answer's last place, and that answer is neither zero nor `error`. Such a result is
+never counted as wrong, or kept for a table. Both hold for every decimal between the bounds. Trials
+aren't given the tolerance, and recording a result teaches the search the same whatever it is. That
+two whole runs then ask the same questions is only tested.
+
 **What's kept.** Every input that was tried is counted once, as a result or as still under way. A
 wrong result with units is kept with its own input, answer, correct answer and units. Any other
 wrong or undecided one is kept with its input, its answer and the last bounds. A row is made for
@@ -125,10 +146,10 @@ every undecided or unchecked case. If there's any result, the program tries to w
 after a helper couldn't be started. The report's text is only tested, and test/model.py compares it
 with Python's decimal module.
 
-**Exit code.** A run is given the code 0 only if some result is right, none is wrong, undecided or
-unchecked, and no failure of the calculator was counted. The count is the size of a set of copies,
-so none is counted twice. Which copies go in that set, the other codes, and ending by a signal, are
-only tested.
+**Exit code.** A run is given the code 0 only if some result is right or tolerated, none is wrong,
+undecided or unchecked, and no failure of the calculator was counted. The count is the size of a set
+of copies, so none is counted twice. Which copies go in that set, the other codes, and ending by a
+signal, are only tested.
 
 **Inputs.** Listed inputs are taken first, in order and unrounded. Generated ones are in range, fit
 the digits, are zero or within the exponents, and never have the value of a listed input or of one
