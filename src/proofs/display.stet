@@ -46,7 +46,7 @@ pub proof fn Display.agrees_between(self, low: Int, middle: Int, high: Int) {
 
   @keeps_order(low, middle)
   @keeps_order(middle, high)
-  @keeps_sign(low)
+  @keeps_sign(low)  // So ends that both overflow, with one sign, do so on the same side.
   if @exponents.max is some(most) { @nothing_passes_largest(middle, most) }
 }
 
