@@ -103,8 +103,9 @@ verdict, but the run doesn't pass, and the report's second line is like `The cal
 exits with code 0 isn't counted, nor is a reference's failure, or stopping the helpers at the end.
 
 ## What's proved, and what's only tested
-The proofs cover calls that return, so they don't rule out a panic or a hang. That the command
-line's options reach the proved code is only tested.
+The proofs don't rule out a panic, a hang or running out of memory. Two things are only tested for
+all the rules below: that your options reach the proved code, and that the report prints what was
+found. test/model.py compares whole reports with Python's decimal module.
 
 **Numbers.** Reading a number keeps every digit in its place. Adding, comparing and rounding are
 exact, in all seven rounding modes, and so are overflow and underflow. Splitting text into a sign,
@@ -126,47 +127,47 @@ even if a signal, or a helper that can't be started, ends the run. Starting the 
 writing a question as text and turning a process's output into lines are only tested.
 
 **Units and ranking.** An error's units are the distance from what's shown to the correct answer, in
-that answer's last place and rounded up. A wrong result has none just if `error` is shown or should
-be. Each wrong result is kept once, for exactly one of the two tables. The ranking has each one with
-units once, with the most first. A tie goes to the answer that's further outside its bounds, in the
-same units. The proof of that order supposes that any two errors can be compared without a panic,
-which is only tested. The report's rows of errors are for the inputs at the top of the ranking, in
-its order, and for the first that were recorded with no units.
+that answer's last place and rounded up. Every wrong result has units, unless `error` is shown or
+should be, and belongs to exactly one of the two tables. The ranking puts the most units first, and
+a tie goes to the answer that's further outside its bounds, in the same units. The proof of that
+order supposes that comparing two errors never panics, which is only tested. The inputs chosen for
+the tables are the top of the ranking, in order, and the first errors that have no units.
 
-**Tolerance.** A result is tolerated only if what's shown is within the tolerance of the correct
-answer, in that answer's last place, and that answer is neither zero nor `error`. Such a result is
-never counted as wrong, or kept for a table. Both hold for every decimal between the bounds. Trials
-aren't given the tolerance, and recording a result teaches the search the same whatever it is. That
-two whole runs then ask the same questions is only tested.
+**Tolerance.** A result is tolerated only if it's a near miss: the correct answer is neither zero nor
+`error`, and what's shown is off by at most `--tolerance` units. A near miss is never counted as
+wrong, though it can be undecided or unchecked. Both rules hold for every decimal between the
+bounds. A tolerated result is kept for no table. A search learns the same from each result, whatever
+the tolerance is. That a whole run tries the same inputs, and asks for the same digits, is only
+tested.
 
 **What's kept.** Every input that was tried is counted once, as a result or as still under way. A
-wrong result with units is kept with its own input, answer, correct answer and units. Any other
-wrong or undecided one is kept with its input, its answer and the last bounds. A row is made for
-every undecided or unchecked case. If there's any result, the program tries to write a report, even
-after a helper couldn't be started. The report's text is only tested, and test/model.py compares it
-with Python's decimal module.
+wrong or undecided result is kept with its own input and answer, and with the correct answer or the
+last bounds. A row is made for every undecided or unchecked case. If there's any result, the program
+tries to write a report, even after a helper couldn't be started. But after a signal it has only a
+minute to do that, and **a report that takes longer is lost** (see REVIEWS.md).
 
 **Exit code.** A run is given the code 0 only if some result is right or tolerated, none is wrong,
-undecided or unchecked, and no failure of the calculator was counted. The count is the size of a set
-of copies, so none is counted twice. Which copies go in that set, the other codes, and ending by a
-signal, are only tested.
+undecided or unchecked, and no failure of the calculator was counted. No copy of the calculator is
+counted as failing twice. Which failures count, the other codes, and that a run which is cut short
+doesn't exit with 0, are only tested.
 
 **Inputs.** Listed inputs are taken first, in order and unrounded. Generated ones are in range, fit
 the digits, are zero or within the exponents, and never have the value of a listed input or of one
-another. A search gives fewer than `--count` only once every such value has been listed or
-generated, down to the finest place that it uses. A run that isn't cut short goes on until it's
-given no more inputs. Splitting a file into lines, removing its comments, choosing that finest
-place, and that a range is refused only if it has no input, are only tested. So is that a search
-closes in on weak spots and keeps trying them, and that it finds where overflow and underflow begin.
+another. Unless it's cut short, a run tries every listed input, and a search gives fewer than
+`--count` only once it has no such value left. But **a search leaves out values very near zero**:
+from 0 to 1 at ten digits, it uses no digit below 1e-20, whatever `--min-exponent` is. To go lower,
+give an end such as `--from 1e-99`. That cutoff is only tested, as are splitting a file into lines,
+removing its comments, refusing a range only if it has no input, closing in on weak spots, and
+finding where overflow and underflow begin.
 
-**Time limits.** A question that's sent gets a deadline of its own, a whole time limit away. The
-limit that's chosen for a wait never passes the nearest deadline. After the wait, just the questions
-that have reached theirs are given up on. Keeping to that limit, measuring the time, and that a
-deadline stays put, are only tested.
+**Time limits.** Each question gets its own deadline, a whole `--timeout` after it's sent. The
+program never plans to wait past the nearest deadline. After a wait, it gives up on every overdue
+question, and times out no other. Measuring the time, waking when planned, and that a deadline never
+moves, are only tested.
 
-**Processes.** While replies are being read, a helper is told to stop only once it's marked as
-failed, and no reply is accepted from one with that mark. The rest is only tested: replacing helpers
-that fail, signals, and leaving none running. test/processes.py tries real ones.
+**Processes.** No reply is accepted from a helper that has been told to stop. The rest is only
+tested: replacing helpers that fail, signals, and leaving none running. test/processes.py tries real
+ones.
 
 **Checked at run time.** Nothing can check that the reference's bounds really contain the true
 value. Each reply is checked for bounds that are reversed, or that miss its earlier ones.
