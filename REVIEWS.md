@@ -73,3 +73,53 @@ Each of these is as NOTES.md or README.md describes it, but could hurt a user.
   asks, though the last digit that's shown is off by nine.
 - **Should a listed -0 reach the helpers with its sign?** It's sent as 0, so a calculator's
   negative zero can't be checked.
+
+## 2027-01-08, a second review, at aa994ff
+One more bug was found. The code hasn't changed since the first review, so its three still stand.
+
+### What was tried
+- A real terminal: Ctrl-Z during a busy run, Ctrl-C, Ctrl-D, a hangup, `tostop`, and a helper that
+  asks for a password. Also `timeout`, `nohup`, an ignored SIGCHLD, a low limit on open files, a
+  nonblocking output, and a helper that's deleted during the run.
+- Files of inputs: a byte order mark, UTF-16, bad UTF-8, odd spellings, a link, a pipe, a folder,
+  2,000,000 lines, and numbers of nearly 30,000 digits. Each was read whole, or refused.
+- A report's 1,140 wrong inputs, fed back as a list, gave the same table.
+- 600 searches for an overflow or underflow at a known place, at 3 to 12 digits, some with listed
+  inputs or a stretch of `error` beside it. Each found its two neighbors within 3,800 inputs.
+- A search of all 2,700,001 six-digit inputs from 1 to 1000, a sin with a short π, and a display of
+  34 digits with exponents up to 6144.
+
+### Bug
+**4. Ctrl-Z and `fg` can blame a healthy calculator, and fail the run.** Start this in a terminal,
+press Ctrl-Z after a second, wait 12 s, and type `fg`:
+
+    tmp/main -c examples/calculator.py -r 'examples/reference.py ln' \
+      --from 2 --to 1000 -n 100000 --tolerance 1
+
+- Right: no failure, and exit code 0, as in all 20 runs with no pause and all 10 with a pause of
+  3 s. These helpers answer at once, and README.md counts a failure only if the calculator "crashes,
+  is late, sends a bad reply or talks out of turn". test/processes.py also expects that a suspended
+  run blames no helper.
+- Seen in **7 of 20 tries** on an idle machine: 1 to 4 failures, and exit code 3. Sending SIGTSTP
+  and SIGCONT from a script, with `-n 40000`, failed 19 of 40 runs.
+
+      lastdigit: at 935.7820678, the calculator didn't reply within 10s (asking a fresh copy)
+      ...
+      100,000 inputs: 99,840 right, 160 tolerated, 0 wrong, 0 undecided, 0 unchecked
+      The calculator also failed 4 times, and was replaced.
+
+### For the owner to decide
+None of these goes against NOTES.md or README.md, but each could hurt a user.
+
+- **Should a search go on to a second place where overflow begins?** A cosh that says `error` below
+  -230.9516 refuses over 500 inputs that have an answer. From -300 to 300 with `--max-exponent 99`,
+  it got 50,000 right under each of six seeds, and the report didn't say that a side was left out.
+  From -300 to 0, 30 of 2,000 were wrong.
+- **Should a crash at the end count?** A calculator that dies by SIGSEGV once its input closes gets
+  exit code 0, and no warning.
+- **Should a run give up on a helper that has never answered?** With one that forgets to flush, 24
+  inputs were unchecked after a minute. At that rate, the default 1,000 take over 40 minutes.
+- **Should other copies go on while one hangs?** A calculator that hangs on every 100th of 2,000
+  listed inputs took 20 s with `--copies 32 --timeout 1s`. That's a whole timeout for each hang.
+- **Should an answer far from both bounds be wrong?** With `--rounding down`, 42 for exp(1e-2000) is
+  undecided, between 0.9999999999 and 1.000000000, as SPEC.md asks. The run exits with 3.
