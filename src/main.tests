@@ -357,6 +357,38 @@ test "Ctrl-C reports what has been found, even behind a stuck input" with scenar
   })
 }
 
+// A calculator that gives one wrong answer, hangs, and takes a second to stop.
+fn stuck_calculator() -> Script {
+  Script { steps: [:read_until("\n"), :stdout("1 0.35\n"), :sleep(1000h)], ignores_signals: true }
+}
+
+const stuck_report = """
+  1 input: 0 right, 1 wrong, 0 undecided, 0 unchecked
+
+  Wrong, by units in the last place (the worst 1 of 1)
+  units  input  shown  correct
+      2  3      0.35   0.33
+
+  Stopped early, with 1 more input under way.
+
+  """
+
+// Computing takes no simulated time, so a pause stands in for a long ranking.
+test "after Ctrl-C, the report may take over a minute" with scenarios {
+  with_tool(() => {
+    Exec.register("stuck", stuck_calculator())
+    process = start_command("-c stuck -r ref in -j 1 --digits 2")
+    _ = tasks.sleep(1s)
+    process.signal(:int)
+    _ = tasks.sleep(0.1s)
+    process.signal(:stop)
+    _ = tasks.sleep(2m)
+    process.signal(:cont)
+    expect process.wait_for_exit(4s) == 130
+    expect process.stdout() == stuck_report
+  })
+}
+
 test "after Ctrl-C, a failure counts only if its fresh copy had answered" with scenarios {
   (delay, failures) = each((1s, 1), (1h, 0))
   with_tool(() => {
