@@ -1,5 +1,6 @@
 // These tests run the real main on a simulated machine, with the helpers in fakes.tests.
 import exec { Script }
+import unix { SignalKind }
 import server/scenarios { CommandResult, run_command, start_command }
 import ./fakes { Fault, Turn }
 
@@ -386,6 +387,42 @@ test "after Ctrl-C, the report may take over a minute" with scenarios {
     process.signal(:cont)
     expect process.wait_for_exit(4s) == 130
     expect process.stdout() == stuck_report
+  })
+}
+
+table Interrupt | signal: SignalKind {
+  int           | :int
+  term          | :term
+  hup           | :hup
+}
+
+type Hindrance = signal(Interrupt) | pause(minutes: u8)
+type Hindrances = List<Hindrance> where it.size <= 3
+
+test "an interrupted run reports all it found, whatever follows the signal" (
+  first: Interrupt,
+  hindrances: Hindrances,
+) with scenarios {
+  with_tool(() => {
+    Exec.register("stuck", stuck_calculator())
+    process = start_command("-c stuck -r ref in -j 1 --digits 2")
+    _ = tasks.sleep(1s)
+    process.signal(first.signal)
+    for hindrance in hindrances {
+      _ = tasks.sleep(0.25s)
+      match hindrance {
+        :signal(next) => process.signal(next.signal)
+        :pause(minutes) => {
+          process.signal(:stop)
+          _ = tasks.sleep(1m * minutes)
+          process.signal(:cont)
+        }
+      }
+    }
+
+    exit_code = process.wait_for_exit(4s)
+    expect (process.stdout(), process.stderr()) == (stuck_report, "")
+    expect exit_code == Int(first.signal.exit_code())
   })
 }
 

@@ -1,6 +1,7 @@
 #!/usr/bin/env python3
 """Runs the built program against real helpers that misbehave. The function is always y = x."""
 import os
+import select
 import signal
 import subprocess
 import time
@@ -11,20 +12,20 @@ ONE_RIGHT = "1 input: 1 right, 0 wrong, 0 undecided, 0 unchecked\n"
 
 
 def start(calculator, count, *options, first=1, reference=EXACT, stdout=subprocess.PIPE,
-          stderr=subprocess.DEVNULL):
+          stderr=subprocess.DEVNULL, ignored=None):
     Path("reference.sh").write_text(reference)
     Path("calculator.sh").write_text(calculator)
     Path("inputs").write_text("\n".join(map(str, range(first, first + count))))
     command = [os.environ["PROGRAM"], "-c", "sh calculator.sh", "-r", "sh reference.sh", "inputs"]
     return subprocess.Popen(
         [*command, *options], stdout=stdout, stderr=stderr, text=True,
-        preexec_fn=restore_signals)
+        preexec_fn=lambda: restore_signals(ignored))
 
 
-def restore_signals():
+def restore_signals(ignored):
     """A background job, or one under nohup, starts with these ignored."""
     for sign in [signal.SIGINT, signal.SIGHUP]:
-        signal.signal(sign, signal.SIG_DFL)
+        signal.signal(sign, signal.SIG_IGN if sign == ignored else signal.SIG_DFL)
 
 
 def expect(process, code, report):
@@ -186,6 +187,26 @@ def no_process_outlives_the_run(sign):
     wait_until(lambda: not any(Path("/proc", pid).exists() for pid in pids.read_text().split()))
 
 
+def signals_do_not_cut_off_a_report_that_is_read_slowly(sign):
+    reference = 'while read -r tag x digits; do echo "$tag error"; done'
+    process = start("exec cat", 30_000, reference=reference)
+    select.select([process.stdout], [], [], 120)  # The report has begun, and overfills the pipe.
+    for _ in range(2):
+        process.send_signal(sign)
+        time.sleep(0.3)
+    assert process.poll() is None
+    output, _ = process.communicate(timeout=120)
+    assert (process.returncode, output.count("a number\n")) == (-sign, 30_000), output[-200:]
+
+
+def a_signal_that_was_ignored_at_the_start_stays_ignored(sign):
+    Path("started").unlink(missing_ok=True)
+    process = start("touch started; sleep 0.5; exec cat", 1, ignored=sign)
+    wait_until(Path("started").exists)
+    process.send_signal(sign)
+    expect(process, 0, ONE_RIGHT)
+
+
 def a_suspended_run_blames_no_helper():
     calculator = """read -r tag x; touch asked
         until [ -e suspended ]; do sleep 0.02; done
@@ -258,6 +279,10 @@ clean_exits_and_the_references_failures_do_not_count()
 unruly_helpers_lose_no_reply()
 for ending in [None, signal.SIGINT, signal.SIGTERM, signal.SIGHUP, signal.SIGKILL]:
     no_process_outlives_the_run(ending)
+for ending in [signal.SIGINT, signal.SIGTERM, signal.SIGHUP]:
+    signals_do_not_cut_off_a_report_that_is_read_slowly(ending)
+for ending in [signal.SIGINT, signal.SIGHUP]:
+    a_signal_that_was_ignored_at_the_start_stays_ignored(ending)
 a_suspended_run_blames_no_helper()
 a_busy_copy_does_not_extend_anothers_time_limit()
 the_most_copies_share_a_long_run()
