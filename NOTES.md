@@ -28,6 +28,7 @@
     right nor as wrong, and is in no table.
 11. The tolerance never changes which inputs are tried, or how many digits the reference is asked
     for.
+12. Interrupting a run never loses what it has found.
 
 ## Other rules
 - The reference is first asked for five digits more than the display's, and then for twice as many
@@ -58,7 +59,9 @@
 - At the end, helpers get a second to exit after their input closes, and another after SIGTERM.
 - If a helper can't be started partway through a run, what was found is reported, and the exit code
   is 2.
-- SIGINT, SIGTERM and SIGHUP print the report so far, and the program then ends by that signal.
+- SIGINT, SIGTERM and SIGHUP print the report so far, however long it takes to write or to be read,
+  and the program then ends by that signal. More of them, such as a second Ctrl-C, change nothing.
+  Nor does one that was ignored at the start. SIGQUIT and SIGKILL end it at once, with no report.
 - In a file of inputs, CR, LF and CR LF each end one line, also when a bad line's number is given.
   Blank lines are skipped and `#` begins a comment. Its numbers are checked first, unrounded, even
   if they repeat, and don't count toward `--count`.

@@ -143,8 +143,8 @@ tested.
 **What's kept.** Every input that was tried is counted once, as a result or as still under way. A
 wrong or undecided result is kept with its own input and answer, and with the correct answer or the
 last bounds. A row is made for every undecided or unchecked case. If there's any result, the program
-tries to write a report, even after a helper couldn't be started. But after a signal it has only a
-minute to do that, and **a report that takes longer is lost** (see REVIEWS.md).
+tries to write a report, even after a helper couldn't be started. That SIGINT, SIGTERM and SIGHUP
+never cut it off is only tested.
 
 **Exit code.** A run is given the code 0 only if some result is right or tolerated, none is wrong,
 undecided or unchecked, and no failure of the calculator was counted. No copy of the calculator is

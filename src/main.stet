@@ -3,13 +3,13 @@ import cli
 import io
 import random
 import shlex
-import sockets
 import tasks
 import ./display { Digits, Display, Exponents, MaxExponent, MinExponent, Overflow }
 import ./domain { Domain }
 import ./findings { Tolerance }
 import ./hunt { Hunt, window_size }
 import ./inputs { BadLine, Inputs }
+import ./interruption { until_interrupted }
 import ./number { Number, lowest_place, max_written_exponent }
 import ./pool { CannotStart, Helpers, Pool, Words }
 import ./report
@@ -191,8 +191,7 @@ fn main() -> u8 {
   options = cli.read<Options>("lastdigit") catch e { return cli.report(e) }
   gathered = gather_inputs(options) catch e { return complain(e.message) }
   var hunt = Hunt(options.rules(), gathered, options.tolerance)
-  (exit_code, received) =
-    sockets.until_signal([:int, :term, :hup], 1m, () => hunt_and_report(options, edit hunt))
+  (exit_code, received) = until_interrupted(() => hunt_and_report(options, edit hunt))
 
   // Shells expect a program to end by the signal that it received.
   if received is some(signal) { Signals.exit_with_signal(signal) }
