@@ -639,6 +639,44 @@ test "bounds that are displayed differently leave an error in doubt" with scenar
   )
 }
 
+test "ties go by the bounds, however far past underflow those are" with scenarios {
+  stdout = """
+    6 inputs: 0 right, 6 wrong, 0 undecided, 0 unchecked
+
+    Wrong, by units in the last place (the worst 6 of 6)
+    units  input  shown            correct
+        1  5      1.000000000e-99  0.000000000
+        1  4      1.000000000e-99  0.000000000
+        1  3      1.000000000e-99  0.000000000
+        1  6      1.000000000e-99  0.000000000
+        1  2      1.000000000e-99  0.000000000
+        1  1      1.000000000e-99  0.000000000
+
+    """
+  expect_report(
+    "--min-exponent -99 --max-exponent 99",
+    inputs: "1 2 3 4 5 6",
+    exit_code: 1,
+    stdout: stdout,
+    answers: [
+      ("1", "1e-99"),
+      ("2", "1e-99"),
+      ("3", "1e-99"),
+      ("4", "1e-99"),
+      ("5", "1e-99"),
+      ("6", "1e-99"),
+    ],
+    bounds: [
+      ("1", "1e-50000 2e-50000"),
+      ("2", "0 2e-99999"),
+      ("3", "0 1e-99999"),
+      ("4", "-1e-99999 0"),
+      ("5", "-3e-70000 -2e-70000"),
+      ("6", "0 1e-99999"),
+    ],
+  )
+}
+
 test "--min-exponent may be given alone" with scenarios {
   stdout = """
     4 inputs: 2 right (1 out of range), 1 wrong, 0 undecided, 1 unchecked
