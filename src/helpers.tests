@@ -1,3 +1,4 @@
+import tasks
 import ./number { Number }
 
 pub fn parsed(text: Str) -> Number {
@@ -5,3 +6,15 @@ pub fn parsed(text: Str) -> Number {
 }
 
 pub type SmallPlace = Int where -12 <= it <= 12
+
+type Reach = Int where -2 <= it <= 2
+
+// A number with few digits, whose exponent is either close to another's or very far from it.
+pub data Spread { coefficient: i16, reach: Reach, place: SmallPlace }
+
+pub fn Spread.number(self) -> Number { Number(@coefficient, 49_990 * @reach + @place) }
+
+// Fails the test if `work` writes out the places between two far exponents, which takes over 20 KB.
+pub fn expect_no_long_number(work: concurrent fn()) {
+  tasks.isolated(limits: tasks.Limits { memory: 20_000 }, work) catch stopped { panic("{stopped}") }
+}

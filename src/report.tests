@@ -1,5 +1,5 @@
-import ./display { Exponents }
-import ./helpers { parsed }
+import ./display { Exponents, Overflow }
+import ./helpers { Spread, expect_no_long_number, parsed }
 import ./trial { Trial }
 import ./verdict { Bounds }
 
@@ -199,4 +199,29 @@ test "a helper's control characters don't reach the report" {
   var findings = Findings()
   findings.record(Number(7), :unchecked("it said {Char(27)}[2J\r"))
   expect render(findings, rules, 20).ends_with("\n7      it said �[2J�\n")
+}
+
+test "the cost of judging and ranking doesn't grow with the exponents" (
+  cases: [(Spread, Spread, Spread?); 3],
+  exponents: Exponents,
+  is_fixed: Bool,
+  rounding: Round,
+  overflow: Overflow,
+) {
+  finest_place = if is_fixed { -4 } else { number.lowest_place }
+  under = Rules {
+    ..rules,
+    display: Display { digits: 3, rounding, finest_place, exponents, overflow },
+  }
+
+  expect_no_long_number(() => {
+    var findings = Findings(tolerance: 1)
+    for (answer, bound, other_bound) in cases {
+      var low = bound.number(), high = (other_bound else bound).number()
+      if low.compare(high) > 0 { swap(edit low, edit high) }
+      findings.check("1", "{answer.number()}", "{low}", "{high}", under)
+    }
+
+    expect render(findings, under, 20).starts_with("3 inputs: ")
+  })
 }

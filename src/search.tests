@@ -1,7 +1,7 @@
 import big { Integer }
 import ./display { Exponents }
 import ./fakes { is_between }
-import ./helpers { SmallPlace, parsed }
+import ./helpers { SmallPlace, Spread, expect_no_long_number, parsed }
 
 fn search_of(from: Str, to: Str, digits: Int, seed: Int = 1) -> Search {
   Search(Domain.between(parsed(from), parsed(to), digits) else panic("the range is empty"), seed)
@@ -198,4 +198,26 @@ test "steering lasts, wherever the weak spot is" (
   }
 
   expect late_hits > 60
+}
+
+test "the cost of choosing an input doesn't grow with the exponents" (
+  a: Spread,
+  b: Spread,
+  lead: Spread,
+  exponents: Exponents,
+  seed: Int,
+) {
+  expect_no_long_number(() => {
+    var from = a.number(), to = b.number(), rng = random.new(seed)
+    if from.compare(to) > 0 { swap(edit from, edit to) }
+    domain = Domain.between(from, to, 10, exponents) else return
+    picks = [
+      domain.anywhere(edit rng),
+      domain.around(from, to, edit rng),
+      domain.near(lead.number(), edit rng),
+      domain.after(domain.low),
+    ]
+    expect picks.all(pick => domain.spans(pick else domain.low))
+    expect domain.after(domain.high) is none
+  })
 }

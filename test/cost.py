@@ -49,6 +49,9 @@ def every_answer_is_too_small_to_write(answer, options, code, report):
 
 costs_about_the_same("1e-99", f"{EXPONENTS} --to 0", "--from -300", "--from -1e6")
 costs_about_the_same("0", "--places 4 --to 0", "--from -300", "--from -1e6")
+# With no exponents, these errors have up to 100,000 digits of units, or of distance.
+costs_about_the_same("1e-99", "--to 0", "--from -300", "--from -2e5")
+costs_about_the_same("0", "--from 0", "--to 300", "--to 2e5")
 every_answer_is_too_small_to_write(
     "1e-99", f"{EXPONENTS} -n 20000 --top 0", 1,
     "20,000 inputs: 0 right, 20,000 wrong, 0 undecided, 0 unchecked\n")
