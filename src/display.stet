@@ -191,7 +191,11 @@ pub fn round_to_place(number: Number, place: Place, rounding: Round) -> Number {
   claim result.exponent == place
   claim result.coefficient.value() == rounded_steps(number.value(), unit(place), rounding)
 
-  coefficient = if place <= number.exponent {
+  coefficient = if number.is_far_below(place) {
+    // Only its sign matters, so it rounds as a tenth does.
+    sign = Integer.from_int(number.coefficient.sign())
+    sign.div_rounded(Integer.from_int(10), rounding) else panic("ten isn't zero")
+  } else if place <= number.exponent {
     number.coefficient.mul(place_ratio(number.exponent, place))
   } else {
     ratio = place_ratio(place, number.exponent)

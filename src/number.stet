@@ -90,6 +90,27 @@ pub fn Number.first_place(self) -> Int {
   if @is_zero() { 0 } else { @exponent + @coefficient.magnitude.decimal().size - 1 }
 }
 
+// A quick test that the number is under a tenth of a 1 in this place. If it's false, the places
+// from there down to the number's last are at most a few times as many as its digits.
+pub fn Number.is_far_below(self, place: Int) -> Bool {
+  claim if result { 10 * @value().abs() < unit(place) }
+
+  bits = @coefficient.magnitude.bit_length()
+  proof if @exponent + bits < place {
+    tens_outgrow_twos(bits, place - @exponent - 1)
+    big.exponents_add(10, place - @exponent, @exponent - lowest_place)
+  }
+
+  @is_zero() or @exponent + bits < place
+}
+
+// Whether `other` is negligible beside this number. If neither dwarfs the other, adding is cheap.
+pub fn Number.dwarfs(self, other: Number) -> Bool {
+  claim if result { 10 * other.value().abs() < @value().abs() }
+
+  not @is_zero() and other.is_far_below(@exponent)
+}
+
 // How many units of the place `fine` make one of the place `coarse`.
 pub fn place_ratio(coarse: Place, fine: Place) -> Integer {
   require fine <= coarse
@@ -118,6 +139,7 @@ pub fn Number.per_unit_of(take self, place: Place) -> Number {
   Number { coefficient: @coefficient, exponent }
 }
 
+// This writes out every place between the two numbers, and so does `sub`.
 pub fn Number.add(self, other: Number) -> Number {
   claim result.value() == @value() + other.value()
 
@@ -136,6 +158,9 @@ pub fn Number.compare(self, other: Number) -> Int {
   claim (result < 0) == (@value() < other.value())
   claim (result == 0) == (@value() == other.value())
 
+  if @exponent == other.exponent { return @coefficient.compare(other.coefficient) }
+  if @dwarfs(other) { return @coefficient.sign() }
+  if other.dwarfs(self) { return -other.coefficient.sign() }
   @sub(other).coefficient.sign()
 }
 
@@ -171,6 +196,14 @@ proof fn digits_are_printed(whole: Int) {
   claim signed_decimal(whole).size == digit_count(whole)
 
   if whole >= 10 { digits_are_printed(whole / 10) }
+}
+
+proof fn tens_outgrow_twos(twos: Int, tens: Int) {
+  require twos <= tens
+  decreases max(tens, 0)
+  claim power(2, twos) <= power(10, tens)
+
+  if tens > 0 { tens_outgrow_twos(twos - 1, tens - 1) }
 }
 
 pub proof fn zeros_add_digits(whole: Int, zeros: Int) {

@@ -55,3 +55,8 @@ test "whatever can be read is printed so that it can be read again, at every lim
   again = Number.parse("{read}")
   expect again == read or read.is_zero() and again?.is_zero() == true
 }
+
+test "comparing agrees with subtracting" (a: (i16, SmallPlace), b: (i16, SmallPlace)) {
+  (first, second) = (Number(a.0, a.1), Number(b.0, b.1))
+  expect first.compare(second) == first.sub(second).coefficient.sign()
+}
