@@ -1,8 +1,8 @@
 // What a run has found so far.
 part proofs/findings
 
-import big { Integer }
 import ./number { Number, unit }
+import ./sum { Sum }
 import ./trial { Outcome, Settled }
 import ./verdict { Bounds, Miss }
 
@@ -42,13 +42,13 @@ pub fn Findings.total(self) -> Int {
 }
 
 fn Findings.tolerates(self, error: Settled) -> Bool {
-  not error.correct.is_zero() and error.miss.units.compare(Integer.from_int(@tolerance)) <= 0
+  not error.correct.is_zero() and error.miss.units.compare(Sum.of(Number(@tolerance))) <= 0
 }
 
 pub fn Findings.record(edit self, input: Number, outcome: Outcome) {
   spec is_tolerated = outcome is :wrong(error)
     and error.correct.value() != 0
-    and error.miss.units.value() <= (old @tolerance)
+    and error.miss.units.value() <= (old @tolerance) * unit(0)
   claim @total() == (old self).total() + 1
 
   // The outcome is kept with its own input and numbers, and nothing else changes.

@@ -139,7 +139,14 @@ pub fn Number.per_unit_of(take self, place: Place) -> Number {
   Number { coefficient: @coefficient, exponent }
 }
 
-// This writes out every place between the two numbers, and so does `sub`.
+pub fn Number.neg(self) -> Number {
+  claim result.value() == -@value()
+
+  Number { coefficient: @coefficient.neg(), exponent: @exponent }
+}
+
+// This writes out every place between the two numbers, and so does `sub`. If they may be far
+// apart, use a `Sum`.
 pub fn Number.add(self, other: Number) -> Number {
   claim result.value() == @value() + other.value()
 
@@ -150,7 +157,7 @@ pub fn Number.add(self, other: Number) -> Number {
 pub fn Number.sub(self, other: Number) -> Number {
   claim result.value() == @value() - other.value()
 
-  @add(Number { coefficient: other.coefficient.neg(), exponent: other.exponent })
+  @add(other.neg())
 }
 
 // Returns -1, 0 or 1, as this number is less than, equal to or greater than `other`.

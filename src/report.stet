@@ -1,14 +1,15 @@
 // The text of the report.
-import big { Integer }
 import printf
 import unicode
-import ./display { Display }
+import ./display { Display, round_to_place }
 import ./findings { Findings }
-import ./number { Number }
+import ./sum { Sum }
 import ./trial { Rules }
 
 // A longer cell sticks out of its column, or every other row would be padded to match it.
 const max_column_width = 80
+
+const max_int_digits = 19
 
 // Lists up to `top` errors of each kind, and every case that's undecided or unchecked.
 pub fn render(findings: Findings, rules: Rules, top: Size) -> Text {
@@ -89,10 +90,15 @@ fn wrong_section(findings: Findings, display: Display, top: Size) -> Text {
 }
 
 // A wild answer can be off by a number with thousands of digits, which would stretch every row.
-fn units_text(units: Integer) -> Text {
-  if units.to_int() is some(count) { return "{count}" }
+fn units_text(units: Sum) -> Text {
+  number = units.for_rounding(max_int_digits)
+  if number.first_place() < max_int_digits
+      and round_to_place(number, 0, :down).coefficient.to_int() is some(count) {
+    return "{count}"
+  }
+
   short = Display { digits: 3, rounding: :down }
-  ">={short.spell(Number { coefficient: units, exponent: 0 })}"
+  ">={short.spell(number)}"
 }
 
 fn undecided_section(findings: Findings, rules: Rules) -> Text {

@@ -2,6 +2,7 @@ import ./display { Exponents, Overflow }
 import ./helpers { Spread, expect_no_long_number, parsed }
 import ./trial { Trial }
 import ./verdict { Bounds }
+import ./number { Number, lowest_place }
 
 const rules = Rules { display: Display { digits: 3 }, max_precision: 8 }
 
@@ -46,6 +47,20 @@ test "errors are ranked by units and not by size, and every open case is listed"
     7      the calculator quit
 
     """
+}
+
+test "units are exact up to the largest Int, and rounded down beyond it" {
+  (answer, exact, units) = each(
+    ("9223372036854775808", "1", "9223372036854775807"),
+    ("9223372036854775809", "1", ">=9.22e18"),
+    ("9e18", "1", "8999999999999999999"),
+    ("1e99999", "1", ">=9.99e99998"),
+    ("1e99999", "-1", ">=1.00e99999"),
+  )
+  whole = Rules { display: Display { digits: 20, finest_place: 0 }, max_precision: 20 }
+  var findings = Findings()
+  findings.check("1", answer, exact, exact, whole)
+  expect first_column(render(findings, whole, 20), "Wrong") == [units]
 }
 
 test "the exit code is 0 only if something was right and nothing is open" {
@@ -208,7 +223,7 @@ test "the cost of judging and ranking doesn't grow with the exponents" (
   rounding: Round,
   overflow: Overflow,
 ) {
-  finest_place = if is_fixed { -4 } else { number.lowest_place }
+  finest_place = if is_fixed { -4 } else { lowest_place }
   under = Rules {
     ..rules,
     display: Display { digits: 3, rounding, finest_place, exponents, overflow },

@@ -1,7 +1,7 @@
-import big { Integer }
 import ./display { Exponents }
 import ./fakes { is_between }
 import ./helpers { SmallPlace, Spread, expect_no_long_number, parsed }
+import ./sum { Sum }
 
 fn search_of(from: Str, to: Str, digits: Int, seed: Int = 1) -> Search {
   Search(Domain.between(parsed(from), parsed(to), digits) else panic("the range is empty"), seed)
@@ -48,7 +48,7 @@ test "every magnitude gets a turn" {
 }
 
 fn off_by(units: Int) -> Miss {
-  Miss { units: Integer.from_int(units), drift: Number(units) }
+  Miss { units: Sum.of(Number(units)), drift: Sum.of(Number(units)) }
 }
 
 test "inputs gather near an error" {

@@ -190,6 +190,8 @@ fn after_reference(
 
 // Returns none if "error" is shown, or should be.
 fn settle(display: Display, calculated: Number?, bounds: Bounds, agreed: Number?) -> Settled? {
+  proved require agreed?.value() == display.displayed(bounds.low.value())
+
   answer = try calculated
   correct = try agreed
   Settled { answer, correct, bounds, miss: try measure(display, answer, correct, bounds) }

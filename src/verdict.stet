@@ -1,7 +1,7 @@
 // Whether a calculator's answer is wrong, and by how much.
-import big { Integer }
-import ./display { Display, round_to_place }
-import ./number { Number, unit }
+import ./display { Display, round_to_place, rounded_steps, rounding_is_unique }
+import ./number { Number, Place, unit }
+import ./sum { Sum }
 
 // The reference's promise that the true value is from `low` to `high`.
 pub data Bounds { low: Number, high: Number }
@@ -81,11 +81,13 @@ fn read_alike(first: Number?, second: Number?) -> Bool {
 // The size of an error, in units of the correct answer's last displayed place.
 pub data Miss {
   // From what's shown to what should be. It's rounded up, so 9.99 for 10.0 counts as 1.
-  units: Integer,
+  units: Sum,
   // From the answer before rounding to the nearer bound. This breaks ties, and shows where a
   // routine's guard digits are wearing thin before any displayed digit is wrong.
-  drift: Number,
+  drift: Sum,
 }
+
+pub spec fn Miss.unit_count(self) -> Int { @units.value() / unit(0) }
 
 // Whether this is the size of an answer's error. The numbers count units of the lowest place.
 pub spec fn Miss.measures(
@@ -104,28 +106,63 @@ pub spec fn Miss.measures(
     max(answer - bounds.high.value(), 0)
   }
 
-  (@units.value() - 1) * step < error <= @units.value() * step
+  @units.value() == @unit_count() * unit(0)
+    and (@unit_count() - 1) * step < error <= @unit_count() * step
     and @drift.value() * step == outside * unit(0)
 }
 
 // Returns none if the answer is displayed as "error".
 pub fn measure(display: Display, answer: Number, correct: Number, bounds: Bounds) -> Miss? {
+  proved require display.displayed(bounds.low.value()) == correct.value()
   claim (result is none) == (display.displayed(answer.value()) is none)
   claim if result is some(miss) {
     miss.measures(display, answer.value(), correct.value(), bounds)
-      and miss.units.value() >= 0
-      and (miss.units.value() == 0) == (display.displayed(answer.value()) == correct.value())
+      and miss.unit_count() >= 0
+      and (miss.unit_count() == 0) == (display.displayed(answer.value()) == correct.value())
   }
 
   shown = try display.reading(answer)
   place = display.last_place(correct)
-  units = round_to_place(shown.sub(correct), place, :up).coefficient.abs()
+  units = if shown.compare(correct) < 0 {
+    units_between(shown, correct, place)
+  } else {
+    units_between(correct, shown, place)
+  }
+
+  // The correct answer is a whole number of units, so only what's shown was rounded.
+  proof display.displayed_is_rounded(bounds.low.value())
+  proof rounds_distance_up(
+    min(shown.value(), correct.value()),
+    max(shown.value(), correct.value()),
+    unit(place),
+    rounded_steps(correct.value(), unit(place), display.rounding),
+    units.value(),
+    unit(0),
+  )
   Miss { units, drift: distance_outside(answer, bounds).per_unit_of(place) }
 }
 
-fn distance_outside(answer: Number, bounds: Bounds) -> Number {
-  if answer.compare(bounds.low) < 0 { return bounds.low.sub(answer) }
-  if answer.compare(bounds.high) > 0 { answer.sub(bounds.high) } else { Number(0) }
+// Counts units of `place`, once each end is rounded outward to a whole number of them.
+fn units_between(low: Number, high: Number, place: Place) -> Sum {
+  Sum(whole_units(high, place, :ceiling), whole_units(low, place, :floor).neg())
+}
+
+fn whole_units(number: Number, place: Place, rounding: Round) -> Number {
+  spec steps = rounded_steps(number.value(), unit(place), rounding)
+  claim result.value() == steps * unit(0)
+
+  whole = if number.exponent >= place { number } else { round_to_place(number, place, rounding) }
+  proof if number.exponent >= place {
+    rounding_is_unique(number.steps_of(place), number.value(), unit(place), rounding)
+  }
+
+  prove whole.value() == steps * unit(place)
+  whole.per_unit_of(place)
+}
+
+fn distance_outside(answer: Number, bounds: Bounds) -> Sum {
+  if answer.compare(bounds.low) < 0 { return Sum(bounds.low, answer.neg()) }
+  if answer.compare(bounds.high) > 0 { Sum(answer, bounds.high.neg()) } else { Sum.of(Number(0)) }
 }
 
 pub spec fn Miss.exceeds(self, other: Miss) -> Bool {
@@ -138,4 +175,19 @@ pub fn Miss.is_worse_than(self, other: Miss) -> Bool {
 
   order = @units.compare(other.units)
   order > 0 or order == 0 and @drift.compare(other.drift) > 0
+}
+
+// If one end is a whole number of steps, rounding both outward rounds their distance up.
+proof fn rounds_distance_up(low: Int, high: Int, step: Int, whole: Int, scaled: Int, scale: Int) {
+  require low <= high, step > 0, scale > 0, low == whole * step or high == whole * step
+  require scaled
+    == rounded_steps(high, step, :ceiling) * scale - rounded_steps(low, step, :floor) * scale
+
+  spec count = scaled / scale
+  claim scaled == count * scale and (count - 1) * step < high - low <= count * step
+  claim count >= 0 and (count == 0) == (low == high)
+
+  prove count == rounded_steps(high, step, :ceiling) - rounded_steps(low, step, :floor)
+  rounding_is_unique(whole, whole * step, step, :ceiling)
+  rounding_is_unique(whole, whole * step, step, :floor)
 }

@@ -9,6 +9,10 @@ fn miss_of(answer: Str, exact: Str) -> Miss {
     else panic("nothing overflows")
 }
 
+fn units_of(answer: Str, exact: Str) -> Text {
+  "{round_to_place(miss_of(answer, exact).units.for_rounding(100), 0, :down)}"
+}
+
 test "bounds that round alike settle a case" {
   bounds = between("1.4141", "1.4143")
   expect judge(three_digits, parsed(each("1.41", "141e-2", "1.41499")), bounds) is :right(_)
@@ -27,14 +31,14 @@ test "bounds that round apart settle nothing, however far off the answer is" {
 }
 
 test "errors are counted in the correct answer's last place" {
-  expect "{miss_of("1.41", "1.4142").units}" == "0"
-  expect "{miss_of("1.44", "1.4142").units}" == "3"
-  expect "{miss_of("-1.38e50", "-1.4142e50").units}" == "3"
-  expect "{miss_of("10.0", "9.97").units}" == "3"
-  expect "{miss_of("9.97", "10").units}" == "1"
-  expect "{miss_of("1e-13", "0").units}" == "1"
-  expect "{miss_of("0", "1.23e-200").units}" == "123"
-  expect "{miss_of("1e20", "1").units}" == "9999999999999999999900"
+  expect units_of("1.41", "1.4142") == "0"
+  expect units_of("1.44", "1.4142") == "3"
+  expect units_of("-1.38e50", "-1.4142e50") == "3"
+  expect units_of("10.0", "9.97") == "3"
+  expect units_of("9.97", "10") == "1"
+  expect units_of("1e-13", "0") == "1"
+  expect units_of("0", "1.23e-200") == "123"
+  expect units_of("1e20", "1") == "9999999999999999999900"
 }
 
 test "of two equal errors, the one further from the true value is worse" {

@@ -139,6 +139,20 @@ proof fn Display.rounds_once(self, value: Int) {
   }
 }
 
+pub proof fn Display.displayed_is_rounded(self, value: Int) {
+  claim if @displayed(value) is some(shown) { @rounded(shown) == shown }
+
+  @rounds_once(value)
+  if @exponents.max is some(most) {
+    place = max(most + 1 - @digits, @finest_place)
+    nines = power(10, most + 1 - place) - 1
+    @largest_fits(most)
+    big.exponents_add(10, most + 1 - place, place - lowest_place)
+    rounding_is_unique(nines, @largest_value(most), unit(place), @rounding)
+    rounding_is_unique(-nines, -@largest_value(most), unit(place), @rounding)
+  }
+}
+
 proof fn digits_limit_size(whole: Int, digits: Int) {
   require digits >= 1
   claim (digit_count(whole) <= digits) == (whole.abs() < power(10, digits))
@@ -146,7 +160,7 @@ proof fn digits_limit_size(whole: Int, digits: Int) {
   if digits > 1 { digits_limit_size(whole.abs() / 10, digits - 1) }
 }
 
-proof fn rounding_is_unique(quotient: Int, value: Int, step: Int, rounding: Round) {
+pub proof fn rounding_is_unique(quotient: Int, value: Int, step: Int, rounding: Round) {
   require step > 0, is_rounded_quotient(quotient, value, step, rounding)
   claim quotient == rounded_steps(value, step, rounding)
 }
