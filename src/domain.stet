@@ -2,7 +2,10 @@
 import big { Integer }
 import random { Rng }
 import ./display { Digits, Display, Exponents }
-import ./number { Number, digit_count, lowest_place, max_written_exponent, unit }
+import ./number {
+  Number, Place, digit_count, lowest_place, max_written_exponent, place_ratio, unit,
+}
+import ./sum { Sum }
 
 pub type Domain { pub readonly low: Number, pub readonly high: Number, keypad: Display }
   claim @has(@low)
@@ -36,10 +39,18 @@ pub proof fn Domain.has_one_spelling(self, a: Number, b: Number) {
 
 proof fn Domain.has_no_finer_step(self, below: Number, above: Number) {
   require @has(below), @has(above), below.value() < above.value()
-  claim below.value() + unit(@keypad.finest_place) <= above.value()
+  claim below.value() + unit(@step_place(below)) <= above.value()
 
-  finest = @keypad.finest_place
-  whole_steps_apart(below.steps_of(finest), above.steps_of(finest), unit(finest))
+  place = @step_place(below)
+  if place <= above.exponent {
+    whole_steps_apart(below.steps_of(place), above.steps_of(place), unit(place))
+  } else {
+    // Then `below` has all of its digits, and is over ten times as far from zero as `above` is.
+    fence = place + @digits() - 1
+    display.digits_limit_size(below.value(), fence + 1 - lowest_place)
+    display.digits_limit_size(above.value(), fence - lowest_place)
+    display.units_grow(place, fence)
+  }
 }
 
 proof fn whole_steps_apart(fewer: Int, more: Int, step: Int) {
@@ -155,7 +166,13 @@ pub fn Domain.after(self, input: Number) -> Number? {
     }
   }
 
-  @admit(try key_toward(@keypad, input.add(Number(1, @keypad.finest_place)), :ceiling))
+  @admit(try key_toward(@keypad, input.add(Number(1, @step_place(input))), :ceiling))
+}
+
+// No other input is nearer to this one than a 1 in this place. It's one below the input's last,
+// because -10.0 is followed by -9.99.
+fn Domain.step_place(self, input: Number) -> Place {
+  if input.is_zero() { @keypad.finest_place } else { max(input.exponent - 1, @keypad.finest_place) }
 }
 
 // Whether these are both inputs, with no other between them.
@@ -185,7 +202,7 @@ pub fn Domain.near(self, input: Number, edit rng: Rng) -> Number? {
   first_digit = rng.between(1, 9)
   more_digits = rng.below(@keypad.digits)
   step = random_digits(edit rng, first_digit, more_digits).mul_int(sign)
-  @admit(input.add(Number { coefficient: step, exponent: finest }))
+  @admit(Sum(input, Number { coefficient: step, exponent: finest }).for_rounding(@keypad.digits))
 }
 
 // The place of the smallest nonzero number that can be keyed in.
@@ -201,11 +218,15 @@ fn Domain.random_number(self, low: Number, high: Number, edit rng: Rng) -> Numbe
   }
 }
 
+// A weighted mean of the ends. Their difference could have 200,000 digits.
 fn Domain.by_value(self, low: Number, high: Number, edit rng: Rng) -> Number {
-  width = high.sub(low)
   digits = @keypad.digits + 2
-  coefficient = width.coefficient.mul(random_digits(edit rng, 0, digits))
-  low.add(Number { coefficient, exponent: width.exponent - digits })
+  high_weight = random_digits(edit rng, 0, digits)
+  low_weight = place_ratio(digits, 0).sub(high_weight)
+  Sum(
+    Number { coefficient: low.coefficient.mul(low_weight), exponent: low.exponent - digits },
+    Number { coefficient: high.coefficient.mul(high_weight), exponent: high.exponent - digits },
+  ).for_rounding(@keypad.digits)
 }
 
 // Gives each power of ten the same chance, since `by_value` nearly always picks from the largest.

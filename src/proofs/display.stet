@@ -153,7 +153,7 @@ pub proof fn Display.displayed_is_rounded(self, value: Int) {
   }
 }
 
-proof fn digits_limit_size(whole: Int, digits: Int) {
+pub proof fn digits_limit_size(whole: Int, digits: Int) {
   require digits >= 1
   claim (digit_count(whole) <= digits) == (whole.abs() < power(10, digits))
 
