@@ -55,6 +55,11 @@ fn reply(name: Str, question: [Str]) -> Text {
   _ = tasks.sleep(Duration.from_ms(question[0].bytes.sum(byte => Int(byte)) * 37 % 50))
   if name == "nines" { return "9" }
   if name == "identity" { return "{x} {x}" }
+  if name == "square" { return "{square(x)} {square(x)}" }
+  if name == "flushing_square" {
+    return if not x.is_negative() and x.compare(Number(1, -45)) <= 0 { "0" } else { "{square(x)}" }
+  }
+
   if x.is_zero() { return "error" }
   match name {
     "ref" | "loose" => {
@@ -71,6 +76,10 @@ fn reply(name: Str, question: [Str]) -> Text {
 
 pub fn is_between(x: Number, low: Int, high: Int) -> Bool {
   x.compare(Number(low)) >= 0 and x.compare(Number(high)) < 0
+}
+
+fn square(x: Number) -> Number {
+  Number { coefficient: x.coefficient.mul(x.coefficient), exponent: 2 * x.exponent }
 }
 
 fn reciprocal(x: Number, digits: Int, rounding: Round) -> Number {

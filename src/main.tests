@@ -709,6 +709,59 @@ test "a search keeps within the exponents, but listed inputs needn't" with scena
   )
 }
 
+test "a search from zero reaches down to --min-exponent" with scenarios {
+  stdout = """
+    83 inputs: 82 right, 1 wrong, 0 undecided, 0 unchecked
+
+    Wrong, by units in the last place (the worst 1 of 1)
+    units  input  shown  correct
+        3  3e-9   0      3e-9
+
+    """
+  expect_report(
+    "--digits 1 --min-exponent -9 --from 0 --to 1",
+    inputs: "",
+    exit_code: 1,
+    stdout: stdout,
+    answers: [("3e-9", "0")],
+  )
+}
+
+test "a search across zero gives the smallest inputs all of their digits" with scenarios {
+  stdout = """
+    1,443 inputs: 1,442 right, 1 wrong, 0 undecided, 0 unchecked
+
+    Wrong, by units in the last place (the worst 1 of 1)
+    units  input    shown    correct
+        2  -1.1e-8  -1.3e-8  -1.1e-8
+
+    """
+  expect_report(
+    "--digits 2 --min-exponent -8 --from -1 --to 1 -n 2000",
+    inputs: "",
+    exit_code: 1,
+    stdout: stdout,
+    answers: [("-1.1e-8", "-1.3e-8")],
+  )
+}
+
+test "without --min-exponent, a search stops short of zero" with scenarios {
+  expect_report(
+    "--digits 1 --max-exponent 9 --from 0 --to 1",
+    inputs: "",
+    exit_code: 0,
+    stdout: "20 inputs: 20 right, 0 wrong, 0 undecided, 0 unchecked\n",
+    answers: [("3e-9", "0")],
+  )
+}
+
+test "the default count finds a square that underflows too soon" with scenarios {
+  range = each("--from 0 --to 1", "--from -9e99 --to 9e99")
+  with_tool(() => {
+    expect run_command("-c flushing_square -r square --min-exponent -99 {range}").exit_code == 1
+  })
+}
+
 test "exponents are refused beyond their limits, or if they leave a range no input" with scenarios {
   with_tool(() => {
     expect run_command("-c good -r ref --max-exponent 99 --from 1e100 --to 1e101 -")
