@@ -81,6 +81,15 @@ pub fn Domain.between(
     }
   }
 
+  // With a smallest exponent, that goes for the calculator's own keypad, however near zero.
+  claim every input: Number {
+    if exponents.min is not none
+        and from.value() <= input.value() <= to.value()
+        and Display { digits, finest_place: -99_999, exponents }.holds(input) {
+      result is some(domain) and domain.has(input)
+    }
+  }
+
   // Without a finest place, there would be no end of ever smaller inputs next to zero.
   smallest = min(0, min(from.first_place(), to.first_place()))
   finest_place = max(smallest - 2 * digits, -max_written_exponent)

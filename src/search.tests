@@ -117,7 +117,7 @@ test "digits go twice the display's length below the ones, or below a smaller en
   expect search_of(from, to, 2).domain.after(Number(0)) == parsed(least)
 }
 
-type LowExponent = Int where -6 <= it <= 0
+type LowExponent = Int where -20 <= it <= 0
 type HighExponent = Int where 0 <= it <= 6
 
 test "a search gives all that can be keyed in, and nothing else" (
@@ -131,7 +131,7 @@ test "a search gives all that can be keyed in, and nothing else" (
   if from.compare(to) > 0 { swap(edit from, edit to) }
   finest = min(0, min(from.first_place(), to.first_place())) - 2
   var keys: List<Number> = [Number(0)]
-  for place in max(finest, least else finest)..=(most else 15) {
+  for place in (least else finest)..=(most else 15) {
     for digit in 1..=9 { keys.extend([Number(digit, place), Number(-digit, place)]) }
   }
 
@@ -142,6 +142,15 @@ test "a search gives all that can be keyed in, and nothing else" (
   var search = Search(domain else return, seed)
   inputs = search.first_inputs(1000)
   expect inputs.size == keys.size and Set.of(inputs) == Set.of(keys)
+}
+
+test "with a smallest exponent, the smallest inputs have all their digits down to 1e-99999" {
+  (least, second) = each((-99, "1.000000001e-99"), (-99_997, "1.01e-99997"), (-99_999, "2e-99999"))
+  domain = Domain.between(Number(-1), Number(1), 10, Exponents { min: least })
+    else panic("the range is empty")
+  first = domain.after(Number(0)) else panic("the range goes on")
+  expect first.compare(Number(1, least)) == 0
+  expect domain.after(first) == parsed(second)
 }
 
 fn within_nine(from: Str, to: Str, digits: Int) -> Domain {
