@@ -18,7 +18,8 @@
    wrong result belongs to exactly one of the two tables.
 6. Generated inputs stay inside the range and can be keyed in: they fit the calculator's digits, and
    are zero or within its exponents. None has the value of a listed one, or of another generated
-   one. A search ends early only when no such input is left.
+   one. A search ends early only when no such input is left, apart from those with a digit below the
+   place of 1e-99999 or, without `--min-exponent`, below the cutoff near zero.
 7. No helper process outlives the run.
 8. A run in which a calculator's failure was counted never exits with 0, and no failure is counted
    twice.
@@ -80,9 +81,10 @@
   8 crossings.
 - A search skips each listed value, however it's spelled, and that doesn't use up `--count`. So 7,
   7.0 and 70e-1 are one value, as are 0 and -0. A listed 7.04 doesn't rule out 7, even at one digit.
-- No generated digit is more than twice `--digits` places below the first digit of the end that's
-  nearer to zero, or below the ones if that's lower. An end that is zero counts as 1. Nor is any
-  below the place of 1e-99999. The ends here are `--from` and `--to`, whatever the exponents are.
+- Without `--min-exponent`, there's a cutoff near zero. No generated digit is more than twice
+  `--digits` places below the first digit of the end that's nearer to zero, or below the ones if
+  that's lower. An end that is zero counts as 1. The ends here are `--from` and `--to`, whatever
+  `--max-exponent` is.
 - In the report, a number of over 80 characters sticks out of its column, and doesn't widen it.
 - With helpers that always answer alike, the same options give the same report, whatever `--copies`
   is. The exceptions depend on timing: the count of the calculator's failures, with the exit code

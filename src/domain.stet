@@ -90,13 +90,28 @@ pub fn Domain.between(
     }
   }
 
-  // Without a finest place, there would be no end of ever smaller inputs next to zero.
-  smallest = min(0, min(from.first_place(), to.first_place()))
-  finest_place = max(smallest - 2 * digits, -max_written_exponent)
-  keypad = Display { digits, finest_place, exponents }
+  keypad = keypad_for(from, to, digits, exponents)
   low = try key_toward(keypad, from, :ceiling)
   high = try key_toward(keypad, to, :floor)
   if low.compare(high) <= 0 { Domain { low, high, keypad } } else { none }
+}
+
+// Without a finest place, there would be no end of ever smaller inputs next to zero.
+fn keypad_for(from: Number, to: Number, digits: Digits, exponents: Exponents) -> Display {
+  claim every input: Number {
+    if exponents.min is not none
+        and Display { digits, finest_place: -max_written_exponent, exponents }.holds(input) {
+      result.holds(input)
+    }
+  } by {
+    if exponents.min is some(least) {
+      display.digits_limit_size(input.value(), least - lowest_place)
+    }
+  }
+
+  var finest = min(0, min(from.first_place(), to.first_place())) - 2 * digits
+  if exponents.min is some(min_exponent) { finest = min(finest, min_exponent - digits + 1) }
+  Display { digits, finest_place: max(finest, -max_written_exponent), exponents }
 }
 
 // The nearest number that can be keyed in, from this one up or from this one down.
