@@ -115,7 +115,7 @@ pub fn Findings.ranked(self) -> List<Wrong> {
   }
 
   tested claim every rank in 1..result.size {
-    result[rank - 1].miss.units.value() >= result[rank].miss.units.value()
+    result[rank - 1].miss.units.compare(result[rank].miss.units) >= 0
   }
 
   var ranked = @wrong
