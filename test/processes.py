@@ -221,6 +221,24 @@ def a_suspended_run_blames_no_helper():
     expect(process, 0, all_right(2))
 
 
+def busy_runs_that_are_suspended_blame_no_helper():
+    """Each run stops at another point in its work."""
+    processes = []
+    for run in range(12):
+        process = subprocess.Popen(
+            [os.environ["PROGRAM"], "-c", f"sh -c 'touch busy{run}; exec cat'",
+             "-r", f"sh -c '{EXACT}'", *"--from 1 --to 9 -n 5000 --timeout 3s".split()],
+            stdout=subprocess.PIPE, stderr=subprocess.STDOUT, text=True)
+        wait_until(Path(f"busy{run}").exists)
+        process.send_signal(signal.SIGSTOP)
+        processes.append(process)
+    time.sleep(3.5)
+    for process in processes:
+        process.send_signal(signal.SIGCONT)
+    for process in processes:
+        expect(process, 0, all_right(5000))
+
+
 def a_busy_copy_does_not_extend_anothers_time_limit():
     calculator = """while read -r tag x; do
         case $x in 1) sleep 4;; *) sleep 2;; esac
@@ -284,6 +302,7 @@ for ending in [signal.SIGINT, signal.SIGTERM, signal.SIGHUP]:
 for ending in [signal.SIGINT, signal.SIGHUP]:
     a_signal_that_was_ignored_at_the_start_stays_ignored(ending)
 a_suspended_run_blames_no_helper()
+busy_runs_that_are_suspended_blame_no_helper()
 a_busy_copy_does_not_extend_anothers_time_limit()
 the_most_copies_share_a_long_run()
 a_long_search_spends_its_whole_range()
