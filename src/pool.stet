@@ -108,6 +108,9 @@ pub fn Pool.wait(edit self) -> List<Paired> {
     }
   }
 
+  // Whatever the clock does, a call uses up at most 40ms of a helper's time.
+  claim @time_waited <= old @time_waited + 40ms
+
   // Starting a process can fail, so that's all done before any reply is taken.
   @hand_out_retries()
   for role in Role.all { @hand_out(role) }

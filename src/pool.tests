@@ -173,3 +173,44 @@ test "a reply isn't lost when another copy can't be replaced at the same moment"
   expect pool.next_replies() == [answered(0, 70)]
   expect pool.next_replies() fails CannotStart { .. }
 }
+
+// A pause of the program and its helpers, just before the clock is read for this time.
+data Pause { reading: u8, seconds: u16 }
+
+shared type PausingClock { pauses: List<Pause>, readings: Size = 0 }
+
+PausingClock is Clock {
+  forward now, monotonic_micros
+
+  fn monotonic(edit self) -> MonotonicTime {
+    @readings += 1
+    past = @pauses.filter(pause => pause.reading < @readings)
+    Clock.monotonic() + 1s * past.sum(pause => Int(pause.seconds))
+  }
+}
+
+test "pauses of any length, at any moments, change no reply and hide no hang" (
+  pauses: List<Pause>,
+) {
+  next_calculator([
+    :stdout("1 70\n"),
+    :read_until("\n"),
+    :sleep(4.5s),
+    :stdout("3 72\n"),
+    :read_to_end,
+  ])
+  next_calculator([:sleep(1000h)])
+  with Clock = PausingClock { pauses } {
+    expect replies_to(3, copies: 2) == [
+      answered(0, 70),
+      answered(2, 72),
+      Heard { trial: 1, reply: :failed("didn't reply within 5s") },
+    ]
+  }
+}
+
+test "a start that times out, as one does in a long pause, blames no helper" {
+  next_calculator([:stdout("1 70\n"), :read_to_end])
+  Exec.spawn.answer_next(:timed_out)
+  expect replies_to(1) == [answered(0, 70)]
+}
