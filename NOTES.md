@@ -29,7 +29,7 @@
     right nor as wrong, and is in no table.
 11. The tolerance never changes which inputs are tried, or how many digits the reference is asked
     for.
-12. Interrupting a run never loses what it has found.
+12. Interrupting a run never loses what it has found, and suspending it never changes the report.
 
 ## Other rules
 - The reference is first asked for five digits more than the display's, and then for twice as many
@@ -49,6 +49,8 @@
 - Helpers start when they're first needed, and that time counts toward the first `--timeout`. A
   helper with no open question has no time limit, and time that this program spends on other work
   doesn't count. Once a helper is told to stop, nothing that it says is used.
+- A pause of this program counts as 1ms toward `--timeout`. One of under 40ms may pass for ordinary
+  waiting, and count in full. A start that times out, as it can in a pause, is tried once more.
 - Each process has one question at a time. If it fails after answering others, the question goes to
   a fresh copy. Every failure gets a line on standard error.
 - A calculator's failure isn't counted if the fresh copy fails too, in any way, or hasn't answered

@@ -29,6 +29,7 @@ reference isn't allowed enough digits to settle one of them:
 
 Describe your display with `--digits` (10 by default), `--rounding` (half_up) and, for a FIX mode,
 `--places`. `--help` lists the rest. Ctrl-C stops the helpers and reports what has been found.
+Time spent suspended by Ctrl-Z doesn't count against a helper.
 
 | Exit code | Meaning |
 |-|-|
@@ -163,8 +164,9 @@ begin.
 
 **Time limits.** Each question gets its own deadline, a whole `--timeout` after it's sent. The
 program never plans to wait past the nearest deadline. After a wait, it gives up on every overdue
-question, and times out no other. Measuring the time, waking when planned, and that a deadline never
-moves, are only tested.
+question, and times out no other. However long a wait is suspended for, at most 40ms of it counts.
+Measuring the time, waking when planned, that a deadline never moves, and that a pause while a
+helper is starting does no harm, are only tested.
 
 **Processes.** No reply is accepted from a helper that has been told to stop. The rest is only
 tested: replacing helpers that fail, signals, and leaving none running. test/processes.py tries real

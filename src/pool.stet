@@ -9,6 +9,10 @@ import ./protocol { Request, Role }
 // How long a helper gets to exit by itself once its input is closed, or after SIGTERM.
 const grace = 1s
 
+// Waiting is done in short slices, so that a pause of this program shows as one that overran.
+const shortest_slice = 1ms
+const longest_slice = 20ms
+
 pub type Words = List<Text> where it.size > 0
 
 pub data Helpers {
@@ -44,7 +48,8 @@ pub type Pool {
   // Tags are unique in the whole run, so even if a helper relays to a device that outlives it, a
   // late reply can't pass for the answer to a later question.
   last_tag: Int = 0,
-  // Time limits count only this, since nothing is written or read while the program is busy.
+  // Time limits count only this, since nothing is written or read while the program is busy or
+  // suspended.
   time_waited: Duration = 0s,
 }
   claim every key, _ in @workers { key <= @last_key }
@@ -83,8 +88,8 @@ pub fn Pool.ask(edit self, take query: Query) {
   @queues.get_or_insert(query.question.role(), Deque()).push_back(query)
 }
 
-// Sends what it can, and waits until something happens or the task is canceled. Returns the replies
-// that came, if any.
+// Sends what it can, and waits until something happens, a slice is over or the task is canceled.
+// Returns the replies that came, if any.
 pub fn Pool.wait(edit self) -> List<Paired> {
   // Whatever the helpers do, no query is lost, answered twice or changed, and no reply is made up.
   claim every query: Query {
@@ -149,12 +154,14 @@ pub fn Pool.finish(edit self) {
   @processes.stop_all()
 }
 
-// Waits no longer than the next deadline.
+// While a question is open, waits no longer than a slice, or than the next deadline.
 fn Pool.wait_for_events(edit self) {
+  claim @time_waited <= old @time_waited + 2 * longest_slice
+
   var patience = forever
   for _, worker in @workers {
     if worker.conversation.awaits_reply() {
-      patience = min(patience, worker.deadline - @time_waited)
+      patience = min(patience, min(@slice(), worker.deadline - @time_waited))
     }
   }
 
@@ -168,8 +175,14 @@ fn Pool.wait_up_to(edit self, patience: Duration) {
 
   began = Clock.monotonic()
   tasks.limit_waits(patience, () => @processes.wait())
-  @time_waited += Clock.monotonic() - began
+  elapsed = Clock.monotonic() - began
+
+  // If it overran, the program was suspended, perhaps before it wrote the questions. A little still
+  // counts, so that a hang times out even on a machine that's always late.
+  @time_waited += if elapsed <= 2 * @slice() { elapsed } else { shortest_slice }
 }
+
+fn Pool.slice(self) -> Duration { (@helpers.timeout / 10).clamp(shortest_slice, longest_slice) }
 
 fn Pool.hand_out_retries(edit self) {
   claim every query: Query { @owed(query) == (old self).owed(query) }
@@ -228,7 +241,11 @@ fn Pool.start(edit self, role: Role, replaces_failed: Int? = none) -> Int {
     input_permit: exec.any_input(),
   }
 
-  started = exec.start(exec.any_program(words[0], words[1..]), options)
+  command = exec.any_program(words[0], words[1..])
+  var started = exec.start(command, options)
+
+  // A start has a time limit of its own, which runs on while this program is suspended.
+  if started is :failed(:busy) { started = exec.start(command, options) }
   match started {
     :started(_) => {}
     :not_runnable => fail CannotStart { role, reason: "{words[0]} isn't a program that can be run" }
