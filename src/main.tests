@@ -639,6 +639,52 @@ test "bounds that are displayed differently leave an error in doubt" with scenar
   )
 }
 
+test "a reference that gives bounds and then says error doesn't pass the run" with scenarios {
+  stdout = """
+    2 inputs: 1 right, 0 wrong, 0 undecided, 1 unchecked
+
+    Unchecked
+    input  reason
+    2      the reference contradicted its earlier bounds
+
+    """
+  expect_report(
+    "--max-exponent 99",
+    inputs: "1 2",
+    exit_code: 3,
+    stdout: stdout,
+    answers: [("2", "error")],
+    bounds: [("2 15", "2.00000000049999 2.00000000050001"), ("2", "error")],
+  )
+}
+
+test "a reference's error is a refusal only if it comes first" with scenarios {
+  stdout = """
+    4 inputs: 1 right, 0 wrong, 0 undecided, 2 unchecked, 1 refused by both
+
+    Unchecked
+    input  reason
+    3      the reference contradicted its earlier bounds
+    4      the reference said error, but the calculator gave a number
+
+    """
+  expect_report(
+    "--max-exponent 99",
+    inputs: "1 2 3 4",
+    exit_code: 3,
+    stdout: stdout,
+    answers: [("2", "error"), ("3", "error")],
+    bounds: [
+      ("2", "error"),
+      ("3 15", "-1e200 1e200"),
+      ("3 30", "-1e200 1e200"),
+      ("3", "error"),
+      ("4 15", "4.00000000049999 4.00000000050001"),
+      ("4", "error"),
+    ],
+  )
+}
+
 test "ties go by the bounds, however far past underflow those are" with scenarios {
   stdout = """
     6 inputs: 0 right, 6 wrong, 0 undecided, 0 unchecked
