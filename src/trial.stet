@@ -81,6 +81,11 @@ pub fn Trial.advance(edit self, reply: Reply, rules: Rules) {
     (@stage is :done(:unchecked(_))) == before.any(bounds => bounds.misses(latest))
   }
 
+  // An input for which the reference gave bounds is never refused by both.
+  claim if @stage is :done(:both_refused) {
+    reply is not :bounds(_) and old @stage is :bounding(_, _, before) and before.is_empty()
+  }
+
   claim if @stage is :bounding(_, asked, _) { asked <= rules.max_precision }
 
   // A trial remembers only what the helpers really said.
