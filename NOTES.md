@@ -30,6 +30,7 @@
 11. The tolerance never changes which inputs are tried, or how many digits the reference is asked
     for.
 12. Interrupting a run never loses what it has found, and suspending it never changes the report.
+13. An input for which the reference gave bounds is never counted as refused by both.
 
 ## Other rules
 - The reference is first asked for five digits more than the display's, and then for twice as many

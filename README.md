@@ -94,8 +94,9 @@ A helper reads a line, writes a line, **flushes its output**, and goes on until 
 - Y may have guard digits. It's rounded as the display would, and the extra digits help to steer.
 
 An input is *unchecked* if only the reference says `error`, or only the calculator does and there's
-no `--max-exponent`. It's also unchecked if the reference contradicts its earlier bounds, or if a
-fresh copy of a helper crashes, hangs or sends a bad reply on it.
+no `--max-exponent`. It's also unchecked if the reference contradicts its earlier bounds, by others
+that miss them or by `error`, or if a fresh copy of a helper crashes, hangs or sends a bad reply on
+it.
 
 If the calculator crashes, is late, sends a bad reply or talks out of turn, and a fresh copy then
 answers the question or none was open, that failure is counted. The input keeps the fresh copy's
@@ -115,7 +116,8 @@ digits and an exponent, which spellings are accepted, and printing are only test
 **Verdicts.** A result is called wrong only when both bounds display alike and the calculator's
 answer displays something else. It's called right only when all three agree. Either verdict holds
 for every decimal between the bounds, up to a million places, overflow and underflow included. A
-right result is counted as out of range just if one of its last bounds overflows or underflows.
+right result is counted as out of range just if one of its last bounds overflows or underflows. An
+input for which the reference gave bounds is never called refused by both.
 
 **Precision.** More digits are asked for only when the bounds display differently or overflow with
 opposite signs, and never beyond the limit. A case that's in doubt there is undecided, unless the

@@ -56,6 +56,7 @@ pub fn Findings.record(edit self, input: Number, outcome: Outcome) {
   claim @right == old @right + if outcome is :right(_) | :out_of_range(_) { 1 } else { 0 }
   claim @out_of_range == old @out_of_range + if outcome is :out_of_range(_) { 1 } else { 0 }
   claim @tolerated == old @tolerated + if is_tolerated { 1 } else { 0 }
+  claim @both_refused == old @both_refused + if outcome is :both_refused { 1 } else { 0 }
   claim @wrong
     == if outcome is :wrong(found) and not is_tolerated {
       old @wrong + [Wrong { input, answer: found.answer, correct: found.correct, miss: found.miss }]

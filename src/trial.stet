@@ -8,6 +8,8 @@ import ./verdict { Bounds, Miss, judge, measure, shown_for }
 // With this many digits beyond the display's, about one case in 100,000 needs a second question.
 const guard_digits = 5
 
+const contradiction = "the reference contradicted its earlier bounds"
+
 pub data Rules { display: Display, max_precision: Digits }
 
 // The calculator's "error" is compared with bounds only if the display can overflow.
@@ -70,8 +72,8 @@ pub fn Trial.advance(edit self, reply: Reply, rules: Rules) {
     }
   }
 
-  claim if old @stage is :bounding(calculated, asked, _) {
-    is_justified(@stage, calculated, asked, reply, rules)
+  claim if old @stage is :bounding(calculated, asked, before) {
+    is_justified(@stage, calculated, asked, before, reply, rules)
   }
 
   // A case is set aside despite its bounds only if they contradict earlier ones.
@@ -109,10 +111,14 @@ spec fn is_justified(
   next: Stage,
   calculated: Number?,
   asked: Int,
+  earlier: [Bounds],
   reply: Reply,
   rules: Rules,
 ) -> Bool {
-  if calculated is none and reply is :no_value { return next is :done(:both_refused) }
+  if calculated is none and reply is :no_value and earlier.is_empty() {
+    return next is :done(:both_refused)
+  }
+
   :bounds(bounds) = reply else return next is :done(:unchecked(_))
   display = rules.display
   if calculated is none and display.exponents.max is none { return next is :done(:unchecked(_)) }
@@ -162,7 +168,8 @@ fn after_reference(
 ) -> Stage {
   bounds = match reply {
     :bounds(given) => given
-    :no_value if calculated is none => return :done(:both_refused)
+    :no_value if calculated is none and earlier.is_empty() => return :done(:both_refused)
+    :no_value if calculated is none => return unchecked(contradiction)
     :no_value => return unchecked("the reference said error, but the calculator gave a number")
     :failed(complaint) => return unchecked("the reference {complaint}")
     :answer(_) => panic("only a calculator's reply is read as an answer")
@@ -172,9 +179,7 @@ fn after_reference(
     return unchecked("the calculator said error, but the reference gave bounds")
   }
 
-  if not earlier.all(before => before.overlaps(bounds)) {
-    return unchecked("the reference contradicted its earlier bounds")
-  }
+  if not earlier.all(before => before.overlaps(bounds)) { return unchecked(contradiction) }
 
   display = rules.display
   match judge(display, calculated, bounds) {
