@@ -1,9 +1,10 @@
 # Notes
 
 ## Open questions
-- **Should a run pass if its results are all right or tolerated, but the calculator failed along the
-  way?** The ticket for `--tolerance` gives 0 for such results, and doesn't mention failures. Rule 8
-  is kept, so that run exits with 3.
+- **Is a reply on time if it comes during a pause, but after `--timeout`?** Helpers run on while this
+  program is suspended, and it can't tell when their replies came. A pause must blame neither
+  helper, so such a reply is accepted, though a run with no pause would have called it late. That
+  helper's extra time is the one known exception to rule 12.
 
 ## Rules that must always hold
 1. A result is called wrong only when both reference bounds display alike, and the calculator shows
@@ -21,8 +22,8 @@
    one. A search ends early only when no such input is left, apart from those with a digit below the
    place of 1e-99999 or, without `--min-exponent`, below the cutoff near zero.
 7. No helper process outlives the run.
-8. A run in which a calculator's failure was counted never exits with 0, and no failure is counted
-   twice.
+8. A run in which a calculator's failure was counted never exits with 0, even if every result is
+   right or tolerated, and no failure is counted twice.
 9. Every number in a file of inputs, outside its comments, is checked, or the file is refused.
 10. An error of more than `--tolerance` units is never tolerated. Nor is a false or missing `error`,
     or any error where the correct answer displays zero. A tolerated result is counted neither as

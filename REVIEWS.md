@@ -1,5 +1,8 @@
 # Reviews
 
+Bugs 1 to 4 are fixed, and a search now reaches down to `--min-exponent`. On the other questions,
+the owner has kept the behavior that's described here.
+
 ## 2027-01-08, at 1429116
 Three bugs were found. None of them calls a result right, wrong or tolerated when it isn't.
 
