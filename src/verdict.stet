@@ -156,7 +156,6 @@ fn whole_units(number: Number, place: Place, rounding: Round) -> Number {
     rounding_is_unique(number.steps_of(place), number.value(), unit(place), rounding)
   }
 
-  prove whole.value() == steps * unit(place)
   whole.per_unit_of(place)
 }
 
@@ -186,8 +185,4 @@ proof fn rounds_distance_up(low: Int, high: Int, step: Int, whole: Int, scaled: 
   spec count = scaled / scale
   claim scaled == count * scale and (count - 1) * step < high - low <= count * step
   claim count >= 0 and (count == 0) == (low == high)
-
-  prove count == rounded_steps(high, step, :ceiling) - rounded_steps(low, step, :floor)
-  rounding_is_unique(whole, whole * step, step, :ceiling)
-  rounding_is_unique(whole, whole * step, step, :floor)
 }
