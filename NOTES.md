@@ -1,8 +1,8 @@
 # Notes
 
 ## Open questions
-- **Is a reply on time if it comes during a pause, but after `--timeout`?** Helpers run on while this
-  program is suspended, and it can't tell when their replies came. A pause must blame neither
+- **Is a reply on time if it comes during a pause, but after `--timeout`?** Helpers run on while
+  this program is suspended, and it can't tell when their replies came. A pause must blame neither
   helper, so such a reply is accepted, though a run with no pause would have called it late. That
   helper's extra time is the one known exception to rule 12.
 

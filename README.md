@@ -66,7 +66,8 @@ number that fits. Here an exp overflows one input too early:
 - A right result is *out of range* if either of its last bounds overflows or underflows. The first
   line counts those, as in `6 right (4 out of range)`.
 - A search generates only zero and numbers within the exponents, and a range with none is refused.
-  From or across zero, it reaches down to `--min-exponent`. Listed inputs are all checked as written.
+  From or across zero, it reaches down to `--min-exponent`. Listed inputs are all checked as
+  written.
 - Once a search has seen correct answers on both sides of overflow or underflow, it closes in on two
   neighboring inputs between which that changes. **It stops at one pair for overflow and one for
   underflow,** so search each side of a function like cosh separately. At ten digits this takes
@@ -157,8 +158,8 @@ doesn't exit with 0, are only tested.
 **Inputs.** Listed inputs are taken first, in order and unrounded. Generated ones are in range, fit
 the digits, are zero or within the exponents, and never have the value of a listed input or of one
 another. Unless it's cut short, a run tries every listed input, and a search gives fewer than
-`--count` only once it has no such value left. With `--min-exponent`, that covers every number in the
-range that can be keyed in, unless it has a digit below the place of 1e-99999. **Without it, a
+`--count` only once it has no such value left. With `--min-exponent`, that covers every number in
+the range that can be keyed in, unless it has a digit below the place of 1e-99999. **Without it, a
 search leaves out values very near zero**: from 0 to 1 at ten digits, it uses no digit below 1e-20.
 That cutoff is only tested, as are splitting a file into lines, removing its comments, refusing a
 range only if it has no input, closing in on weak spots, and finding where overflow and underflow
