@@ -31,7 +31,7 @@ fn misbehave(tag: Str, truth: Str) {
   number = tag.to_int() else panic("a tag is a number")
   match Random.below(12) {
     0 => fail Crash {}
-    1 => _ = tasks.sleep(Duration.from_ms(9900 + Random.below(200)))
+    1 => _ = tasks.sleep(Duration.from_ms(200 + Random.below(200)))  // around the tests' --timeout
     2 => io.write_stdout("{number + 1} {lie}\n")
     3 => io.write_stdout("{number - 1} {lie}\n")
     4 => {

@@ -93,7 +93,7 @@ test "helpers that all misbehave at once never move a reply to another input" wi
   with_tool(() => {
     report = simulate(
       only: [],
-      () => run_command("-c unruly_good -r unruly_ref -j 3 --from 2 --to 9 -n 30"),
+      () => run_command("-c unruly_good -r unruly_ref -j 3 --timeout 0.3s --from 2 --to 9 -n 30"),
     ).stdout
     expect report.starts_with("30 inputs: ") and report.contains(" right, 0 wrong, 0 undecided, ")
     expect not report.contains(" 0 right")
@@ -146,7 +146,7 @@ test "when copies fail at once, the count agrees with the warnings" with scenari
   with_tool(() => {
     result = simulate(
       only: [],
-      () => run_command("-c unruly_good -r unruly_ref -j 3 --from 2 --to 9 -n 30"),
+      () => run_command("-c unruly_good -r unruly_ref -j 3 --timeout 0.3s --from 2 --to 9 -n 30"),
     )
     warnings = result.stderr.lines().filter(line => line.contains(", the calculator "))
     between = warnings.count(line => line.starts_with("lastdigit: between questions,"))
