@@ -17,8 +17,10 @@ errors, and ranks the errors by units in the last displayed place. It runs on Li
     699960  1.000000009  8.999300000e-9  8.999999960e-9
     699950  1.000000010  9.999300000e-9  9.999999950e-9
 
-To check inputs of your own, name a file with one on each line, or `-` for standard input. Here the
-reference isn't allowed enough digits to settle one of them:
+To check inputs of your own, name a file with one on each line, or `-` for standard input. Blank
+lines are skipped, and `#` begins a comment. Listed inputs are checked first and unrounded, even if
+they repeat, and don't count toward `--count`. A listed -0 is sent as 0. Here the reference isn't
+allowed enough digits to settle one of them:
 
     $ printf '2\n1.000000005\n' | tmp/main -c examples/calculator.py -r 'examples/reference.py ln' --max-digits 15 -
     2 inputs: 1 right, 0 wrong, 1 undecided, 0 unchecked
@@ -47,6 +49,8 @@ run. With `--tolerance 1`, the first example begins:
 
 - A false or missing `error` stays wrong, and so does any error where the correct answer displays
   zero. An undecided or unchecked case stays so too.
+- Otherwise it goes by units alone, so it can cover a wrong sign, a zero, or a near miss of the
+  largest number.
 - The same inputs are tried, with the same digits asked of the reference. So a search still steers
   toward tolerated errors, since worse ones may be near.
 
@@ -77,7 +81,8 @@ number that fits. Here an exp overflows one input too early:
   isn't searched.
 
 ## Writing helpers
-A helper reads a line, writes a line, **flushes its output**, and goes on until its input ends.
+A helper reads a line, writes a line, **flushes its output**, and goes on until its input ends. Its
+command is split into words by a shell's quoting rules, but no shell runs it.
 
 | Helper | Reads | Replies |
 |-|-|-|
@@ -103,7 +108,12 @@ If the calculator crashes, is late, sends a bad reply or talks out of turn, and 
 answers the question or none was open, that failure is counted. The input keeps the fresh copy's
 verdict, but the run doesn't pass, and the report's second line is like `The calculator also failed
 2 times, and was replaced.` The count may depend on timing and on `--copies`. A copy that merely
-exits with code 0 isn't counted, nor is a reference's failure, or stopping the helpers at the end.
+exits with code 0 isn't counted, nor is a reference's failure, or a crash after the helpers' input
+closes at the end.
+
+Each copy has one question at a time. If it fails after answering others, the question goes to a
+fresh copy. Every failure gets a line on standard error. A run never gives up on a helper that
+starts but never answers. It also gets at most 128 inputs ahead, so one hang can hold up every copy.
 
 ## What's proved, and what's only tested
 The proofs don't rule out a panic, a hang or running out of memory. Two things are only tested for
