@@ -1,4 +1,4 @@
-import ./helpers { parsed }
+import ./support { parsed }
 
 fn job(trial: Size, tag: Int) -> Job {
   Job { trial, request: Request { tag, question: :calculate(parsed("2")) } }

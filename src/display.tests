@@ -1,4 +1,4 @@
-import ./helpers { SmallPlace, parsed }
+import ./support { SmallPlace, parsed }
 
 fn spelled(display: Display, texts: Str) -> Text {
   texts.words().map(text => display.spell(parsed(text))).join(" ")

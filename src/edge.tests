@@ -1,7 +1,7 @@
 import ./display { Exponents }
-import ./helpers { parsed }
 import ./hunt { window_size }
 import ./search { Search }
+import ./support { domain_of, parsed }
 
 const ten_digits = Display { digits: 10, exponents: Exponents { min: -99, max: 99 } }
 
@@ -40,8 +40,7 @@ fn tried(
   seed: Int,
   listed: [Str] = [],
 ) -> List<Number> {
-  domain = Domain.between(parsed(from), parsed(to), 10, ten_digits.exponents)
-    else panic("the range is empty")
+  domain = domain_of(from, to, 10, ten_digits.exponents)
   starts = steps.map(((start, _)) => parsed(start))
   var search = Search(domain, seed), inputs = listed.map(text => parsed(text))
   for input in inputs { search.skip(input) }

@@ -4,7 +4,7 @@ import io
 import tasks
 import ./display { Display }
 import ./number { Number }
-import ./helpers { parsed }
+import ./support { is_between, parsed }
 
 // Runs the stand-in with this name.
 pub fn helper(name: Str) -> u8 {
@@ -72,10 +72,6 @@ fn reply(name: Str, question: [Str]) -> Text {
     "weak" if is_between(x, 7, 8) => "{reciprocal(x, 30, :down).add(Number(2, -4))}"
     else => "{reciprocal(x, 30, :down)}"
   }
-}
-
-pub fn is_between(x: Number, low: Int, high: Int) -> Bool {
-  x.compare(Number(low)) >= 0 and x.compare(Number(high)) < 0
 }
 
 fn square(x: Number) -> Number {

@@ -1,13 +1,11 @@
 import ./display { Exponents, Overflow }
-import ./domain { Domain }
-import ./fakes { is_between }
-import ./helpers { parsed }
+import ./support { domain_of, is_between, parsed }
 import ./trial { Rules, Trial }
 import ./verdict { Bounds }
 
 test "listed inputs come first, as they are, and don't count toward the generated ones" {
   listed = parse_list("1.{"0".repeat(29_998)}1\n2.50\n2.50\n-7e99999\n1")
-  domain = Domain.between(Number(2), Number(9), 2) else panic("the range isn't empty")
+  domain = domain_of("2", "9", 2)
   var inputs = Inputs(listed, Search(domain, 1), 2), given = List<Number>()
   while inputs.next() is some(input) { given.push(input) }
   expect given == listed + [Number(20, -1), Number(90, -1)]
@@ -23,7 +21,7 @@ test "a search gives the values that aren't listed, however those are spelled" (
   count: u8,
   seed: Int,
 ) {
-  domain = Domain.between(Number(-1), Number(10), 1) else panic("the range isn't empty")
+  domain = domain_of("-1", "10", 1)
   var unlisted = List<Number>()
   for hundredths in -100..=1000 {
     fits = hundredths.abs() < 10
@@ -63,7 +61,7 @@ test "inputs don't gather near a result that's out of range, or has no units" {
   trial.advance(:bounds(Bounds { low: parsed(exact), high: parsed(exact) }), rules)
   :done(outcome) = trial.stage else panic("the first question was at the limit")
 
-  domain = Domain.between(Number(0), Number(9, 9), 10) else panic("the range isn't empty")
+  domain = domain_of("0", "9e9", 10)
   var inputs = Inputs([], Search(domain, 1), 400), nearby = 0
   inputs.learn(trial.input, outcome, display)
   while inputs.next() is some(input) {

@@ -1,4 +1,4 @@
-import ./helpers { SmallPlace, parsed }
+import ./support { SmallPlace, parsed }
 
 test "the usual spellings are read exactly" {
   expect parsed("12") == Number(12)

@@ -1,4 +1,4 @@
-import ./helpers { parsed }
+import ./support { parsed }
 
 fn to_calculator() -> Request { Request { tag: 17, question: :calculate(parsed("2.50")) } }
 fn to_reference() -> Request { Request { tag: 18, question: :bound(parsed("2.50"), 15) } }

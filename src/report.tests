@@ -1,8 +1,8 @@
 import ./display { Exponents, Overflow }
-import ./helpers { Spread, expect_no_long_number, parsed }
+import ./number { Number, lowest_place }
+import ./support { Spread, expect_no_long_number, parsed }
 import ./trial { Trial }
 import ./verdict { Bounds }
-import ./number { Number, lowest_place }
 
 const rules = Rules { display: Display { digits: 3 }, max_precision: 8 }
 

@@ -1,10 +1,9 @@
 import ./display { Exponents }
-import ./fakes { is_between }
-import ./helpers { SmallPlace, Spread, expect_no_long_number, parsed }
 import ./sum { Sum }
+import ./support { SmallPlace, Spread, domain_of, expect_no_long_number, is_between, parsed }
 
 fn search_of(from: Str, to: Str, digits: Int, seed: Int = 1) -> Search {
-  Search(Domain.between(parsed(from), parsed(to), digits) else panic("the range is empty"), seed)
+  Search(domain_of(from, to, digits), seed)
 }
 
 fn Search.first_inputs(edit self, count: Int) -> List<Number> {
@@ -114,7 +113,7 @@ test "inputs are in range, fit the digits and never repeat" (
 test "digits go twice the display's length below the ones, or below a smaller end" {
   (from, to, least) =
     each(("-500", "900", "0.0001"), ("0", "900", "0.0001"), ("-9", "0.01", "0.000001"))
-  expect search_of(from, to, 2).domain.after(Number(0)) == parsed(least)
+  expect domain_of(from, to, 2).after(Number(0)) == parsed(least)
 }
 
 type LowExponent = Int where -20 <= it <= 0
@@ -146,16 +145,10 @@ test "a search gives all that can be keyed in, and nothing else" (
 
 test "with a smallest exponent, the smallest inputs have all their digits down to 1e-99999" {
   (least, second) = each((-99, "1.000000001e-99"), (-99_997, "1.01e-99997"), (-99_999, "2e-99999"))
-  domain = Domain.between(Number(-1), Number(1), 10, Exponents { min: least })
-    else panic("the range is empty")
+  domain = domain_of("-1", "1", 10, Exponents { min: least })
   first = domain.after(Number(0)) else panic("the range goes on")
   expect first.compare(Number(1, least)) == 0
   expect domain.after(first) == parsed(second)
-}
-
-fn within_nine(from: Str, to: Str, digits: Int) -> Domain {
-  Domain.between(parsed(from), parsed(to), digits, Exponents { min: -9, max: 9 })
-    else panic("the range is empty")
 }
 
 test "a range's ends move in to what can be keyed in" {
@@ -165,12 +158,12 @@ test "a range's ends move in to what can be keyed in" {
     ("-1", "-1e-50", "-1.00 -1.00e-9"),
     ("-1e-50", "1e-50", "0.00 0.00"),
   )
-  domain = within_nine(from, to, 3)
+  domain = domain_of(from, to, 3, Exponents { min: -9, max: 9 })
   expect "{domain.low} {domain.high}" == ends
 }
 
 test "picks near zero aren't too small to key in" {
-  domain = within_nine("-1000", "1000", 10)
+  domain = domain_of("-1000", "1000", 10, Exponents { min: -9, max: 9 })
   var rng = random.new(1)
   for _ in 0..100 { expect domain.near(Number(0), edit rng) is not none }
 }

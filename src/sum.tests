@@ -1,5 +1,5 @@
 import ./display { Display }
-import ./helpers { SmallPlace, parsed }
+import ./support { SmallPlace, parsed }
 
 type Term = (i8, SmallPlace)
 

@@ -1,5 +1,5 @@
 import ./display { Exponents }
-import ./helpers { parsed }
+import ./support { parsed }
 
 const rules = Rules { display: Display { digits: 3 }, max_precision: 40 }
 

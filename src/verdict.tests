@@ -1,4 +1,4 @@
-import ./helpers { parsed }
+import ./support { parsed }
 
 const three_digits = Display { digits: 3 }
 

@@ -1,8 +1,26 @@
+// What the tests of several modules share.
 import tasks
+import ./display { Digits, Exponents }
+import ./domain { Domain }
 import ./number { Number }
 
 pub fn parsed(text: Str) -> Number {
   Number.parse(text) else panic("a test's number is misspelled")
+}
+
+// This includes `low`, but not `high`.
+pub fn is_between(x: Number, low: Int, high: Int) -> Bool {
+  x.compare(Number(low)) >= 0 and x.compare(Number(high)) < 0
+}
+
+pub fn domain_of(
+  from: Str,
+  to: Str,
+  digits: Digits,
+  exponents: Exponents = Exponents {},
+) -> Domain {
+  Domain.between(parsed(from), parsed(to), digits, exponents)
+    else panic("a test's range has no input")
 }
 
 pub type SmallPlace = Int where -12 <= it <= 12
