@@ -1,4 +1,4 @@
-// Stand-ins for the helpers, which run on a simulated machine. Most of them work out 1 / x.
+// Stand-ins for the helpers, which run on a simulated machine.
 import big { Integer }
 import io
 import tasks
@@ -6,71 +6,100 @@ import ./display { Display }
 import ./number { Number }
 import ./support { is_between, parsed }
 
-// Runs the stand-in with this name.
-pub fn helper(name: Str) -> u8 {
-  io.each_stdin_line(line => {
-    text = line.utf8_lossy()
-    words = text.words().list()
-    if name.strip_prefix("unruly_") is some(usual) {
-      misbehave(words[0], reply(usual, words[1..]))
-    } else {
-      io.write_stdout("{words[0]} {reply(name, words[1..])}\n")
-    }
-  }) catch _ {
-    return 9
-  }
+// A question as a helper reads it. Only a reference's has `digits`.
+data Question { tag: Text, x: Text, digits: Int? }
 
-  0
+fn Question.parse(line: Str) -> Question {
+  match line.words().list() {
+    [tag, x] => Question { tag, x, digits: none }
+    [tag, x, digits] => Question {
+      tag,
+      x,
+      digits: digits.to_int() else panic("a precision is a number"),
+    }
+    else => panic("a question has a tag, an input and perhaps a precision")
+  }
 }
 
-type Crash {}
+fn Question.index(self) -> Int { @x.to_int() else panic("an input is an index") }
+
+fn Question.reply(self, reply: Str) { io.write_stdout("{@tag} {reply}\n") }
+
+// The right reply for y = x.
+fn Question.identity(self) -> Text {
+  if @digits is none { @x } else { "{@x} {@x}" }
+}
+
+type Exit { code: u8 }
+
+const crash = Exit { code: 9 }
+
+// Handles each question until the input ends. Returns the exit code if the helper ends before that.
+fn serve(handle: fn(Question) fails Exit | io.Error) -> u8? {
+  io.each_stdin_line(line => handle(Question.parse(line.utf8_lossy()))) catch e {
+    return if e is Exit(exit) { exit.code } else { crash.code }
+  }
+
+  none
+}
+
+// Plays one of the routines in `compute`. With "unruly_" before its name, it also misbehaves.
+pub fn by_name(name: Str) -> u8 {
+  serve(question => {
+    // Some inputs take longer than others, so replies from different copies overtake each other.
+    _ = tasks.sleep(Duration.from_ms(question.x.bytes.sum(byte => Int(byte)) * 37 % 50))
+    if name.strip_prefix("unruly_") is some(routine) {
+      misbehave(question, compute(routine, question))
+    } else {
+      question.reply(compute(name, question))
+    }
+  }) else 0
+}
 
 // Goes wrong at random, but its first whole line with the right tag is always true.
-fn misbehave(tag: Str, truth: Str) {
+fn misbehave(question: Question, truth: Str) {
   lie = truth.words().map(_ => "99").join(" ")
-  number = tag.to_int() else panic("a tag is a number")
+  tag = question.tag.to_int() else panic("a tag is a number")
   match Random.below(12) {
-    0 => fail Crash {}
+    0 => fail crash
     1 => _ = tasks.sleep(Duration.from_ms(200 + Random.below(200)))  // around the tests' --timeout
-    2 => io.write_stdout("{number + 1} {lie}\n")
-    3 => io.write_stdout("{number - 1} {lie}\n")
+    2 => io.write_stdout("{tag + 1} {lie}\n")
+    3 => io.write_stdout("{tag - 1} {lie}\n")
     4 => {
       io.write_stdout("{tag} {lie}")
-      fail Crash {}
+      fail crash
     }
     else => {}
   }
 
-  io.write_stdout("{tag} {truth}\n")
+  question.reply(truth)
   if Random.below(6) == 0 {
     _ = tasks.sleep(10ms)
-    io.write_stdout("{tag} {lie}\n")
+    question.reply(lie)
   }
 }
 
-fn reply(name: Str, question: [Str]) -> Text {
-  x = parsed(question[0])
+fn compute(routine: Str, question: Question) -> Text {
+  x = parsed(question.x)
+  match routine {
+    "nines" => "9"
+    "identity" => question.identity()
+    "square" => "{square(x)} {square(x)}"
+    "flushing_square" if not x.is_negative() and x.compare(Number(1, -45)) <= 0 => "0"
+    "flushing_square" => "{square(x)}"
 
-  // Some inputs take longer than others, so replies from different copies overtake each other.
-  _ = tasks.sleep(Duration.from_ms(question[0].bytes.sum(byte => Int(byte)) * 37 % 50))
-  if name == "nines" { return "9" }
-  if name == "identity" { return "{x} {x}" }
-  if name == "square" { return "{square(x)} {square(x)}" }
-  if name == "flushing_square" {
-    return if not x.is_negative() and x.compare(Number(1, -45)) <= 0 { "0" } else { "{square(x)}" }
-  }
-
-  if x.is_zero() { return "error" }
-  match name {
+    // The rest work out 1 / x.
+    _ if x.is_zero() => "error"
+    "crashing" if is_between(x, 7, 8) => fail crash
+    "weak" if is_between(x, 7, 8) => "{reciprocal(x, 30, :down).add(Number(2, -4))}"
+    "good" | "crashing" | "weak" => "{reciprocal(x, 30, :down)}"
     "ref" | "loose" => {
-      digits = question[1].to_int() else panic("a reference is given a precision")
+      digits = question.digits else panic("a reference is given a precision")
       low = reciprocal(x, digits, :floor)
-      slack = Number(if name == "loose" { 1 } else { 0 }, low.exponent)
+      slack = Number(if routine == "loose" { 1 } else { 0 }, low.exponent)
       "{low.sub(slack)} {reciprocal(x, digits, :ceiling).add(slack)}"
     }
-    "crashing" if is_between(x, 7, 8) => fail Crash {}
-    "weak" if is_between(x, 7, 8) => "{reciprocal(x, 30, :down).add(Number(2, -4))}"
-    else => "{reciprocal(x, 30, :down)}"
+    else => panic("a test's helper is misspelled")
   }
 }
 
@@ -95,40 +124,33 @@ pub data Turn {
   chatters: Bool,       // An extra line follows the answer.
 }
 
-type Exit { code: u8 }
-
 // Plays "calc" or "ref" for y = x, where each input is an index in `turns`. The copy that answers
 // the last one goes on to `last_fault`. A copy whose input is closed says goodbye, and fails.
 pub fn act(name: Str, turns: [Turn], last_fault: Fault?) -> u8 {
   var is_used = false
-  io.each_stdin_line(line => {
-    text = line.utf8_lossy()
-    [tag, x, ..] = text.words().list() else panic("a question has a tag and an input")
-    index = x.to_int() else panic("an input is an index")
-    turn = turns[index]
-    if turn.fault is some(fault) and (is_used or turn.even_if_fresh) { commit(fault, tag) }
+  serve(question => {
+    turn = turns[question.index()]
+    if turn.fault is some(fault) and (is_used or turn.even_if_fresh) { commit(fault, question) }
     if name == "ref" { _ = tasks.sleep(1s) }  // The run outlasts the calculator's last fault.
 
-    answer: Text = if turn.refuses { "error" } else if name == "ref" { "{x} {x}" } else { x }
-    io.write_stdout("{tag} {answer}\n{if turn.chatters { "hello\n" } else { "" }}")
+    answer: Text = if turn.refuses { "error" } else { question.identity() }
+    question.reply(if turn.chatters { "{answer}\nhello" } else { answer })
     is_used = true
-    if index == turns.size - 1 and last_fault is some(fault) {
+    if question.index() == turns.size - 1 and last_fault is some(fault) {
       _ = tasks.sleep(10ms)
-      commit(fault, tag)
+      commit(fault, question)
     }
-  }) catch e {
-    return if e is Exit(exit) { exit.code } else { 9 }
+  }) else {
+    Console.print("goodbye")
+    return 5
   }
-
-  Console.print("goodbye")
-  5
 }
 
-fn commit(fault: Fault, tag: Str) {
+fn commit(fault: Fault, question: Question) {
   match fault {
-    :crash => fail Exit { code: 7 }
+    :crash => fail crash
     :hang => _ = tasks.sleep(1h)
-    :garble => io.write_stdout("{tag} nan\n")
+    :garble => question.reply("nan")
     :wrong_tag => io.write_stdout("0 0\n")
     :quit => {}
   }
@@ -139,36 +161,21 @@ fn commit(fault: Fault, tag: Str) {
 // Plays "calc" or "ref" for y = x, where each input is an index in `delays`. Only the helper that's
 // named `slow` takes that long.
 pub fn dawdle(name: Str, slow: Str, delays: [Duration]) -> u8 {
-  io.each_stdin_line(line => {
-    text = line.utf8_lossy()
-    [tag, x, ..] = text.words().list() else panic("a question has a tag and an input")
-    if name == slow {
-      _ = tasks.sleep(delays[x.to_int() else panic("an input is an index")])
-    }
-
-    io.write_stdout(if name == "ref" { "{tag} {x} {x}\n" } else { "{tag} {x}\n" })
-  }) catch _ {
-    return 9
-  }
-
-  0
+  serve(question => {
+    if name == slow { _ = tasks.sleep(delays[question.index()]) }
+    question.reply(question.identity())
+  }) else 0
 }
 
-// Plays "calc" or "ref" from a list of questions and their replies. A reference's question is "X"
-// or "X DIGITS". Any that isn't listed is answered for y = x.
-pub fn look_up(name: Str, replies: [(Str, Str)]) -> u8 {
-  io.each_stdin_line(line => {
-    text = line.utf8_lossy()
-    (tag, some(question)) = text.cut(' ') else panic("a question has a tag and an input")
-    x = question.cut(' ').0
-    if replies.first_where(((asked, _)) => asked == question or asked == x) is some((_, given)) {
-      io.write_stdout("{tag} {given}\n")
-    } else {
-      io.write_stdout(if name == "ref" { "{tag} {x} {x}\n" } else { "{tag} {x}\n" })
-    }
-  }) catch _ {
-    return 9
-  }
+// Plays either helper from a list of questions and their replies. A reference's question is "X" or
+// "X DIGITS". Any that isn't listed is answered for y = x.
+pub fn look_up(replies: [(Str, Str)]) -> u8 {
+  serve(question => {
+    listed = replies.first_where(((asked, _)) => question.matches(asked))
+    question.reply(if listed is some((_, reply)) { reply } else { question.identity() })
+  }) else 0
+}
 
-  0
+fn Question.matches(self, asked: Str) -> Bool {
+  asked == @x or @digits is some(digits) and asked == "{@x} {digits}"
 }

@@ -9,7 +9,7 @@ fn with_tool(scene: fn()) {
     main,
     autostart: false,
     files: [("in", "3\n7\n")],
-    other_programs: fakes.helper,
+    other_programs: fakes.by_name,
     scene: scene,
   )
 }
@@ -507,7 +507,7 @@ fn expect_report(
   scenarios.run(
     main,
     autostart: false,
-    other_programs: name => fakes.look_up(name, if name == "ref" { bounds } else { answers }),
+    other_programs: name => fakes.look_up(if name == "ref" { bounds } else { answers }),
     scene: () => {
       expect run_command("-c calc -r ref {options} -", input: inputs.replace(" ", "\n"))
         == CommandResult { exit_code, stdout }
