@@ -4,13 +4,36 @@ import unix { SignalKind }
 import server/scenarios { CommandResult, run_command, start_command }
 import ./fakes { Fault, Turn }
 
-fn with_tool(scene: fn()) {
+// Runs the scene on a machine where `helper` plays every other program, and the file "in" lists the
+// inputs 3 and 7.
+fn with_helpers(helper: concurrent fn(Str) -> u8, scene: fn()) {
   scenarios.run(
     main,
     autostart: false,
     files: [("in", "3\n7\n")],
-    other_programs: fakes.by_name,
+    other_programs: helper,
     scene: scene,
+  )
+}
+
+// Here a command chooses its helpers from `fakes.by_name`.
+fn with_tool(scene: fn()) { with_helpers(fakes.by_name, scene) }
+
+// Runs the command on these inputs, with helpers that reply as `fakes.look_up` does.
+fn expect_report(
+  options: Str,
+  inputs: Str,
+  exit_code: Int,
+  stdout: Str,
+  answers: [(Str, Str)] = [],
+  bounds: [(Str, Str)] = [],
+) {
+  with_helpers(
+    name => fakes.look_up(if name == "ref" { bounds } else { answers }),
+    () => {
+      expect run_command("-c calc -r ref {options} -", input: inputs.replace(" ", "\n"))
+        == CommandResult { exit_code, stdout }
+    },
   )
 }
 
@@ -129,11 +152,9 @@ test "a calculator's failures are counted once each, and then the run doesn't pa
   if is_used and last_fault is some(:crash | :garble | :wrong_tag) { failures += 1 }
 
   input = List.filled_by(turns.size, index => "{index}").join("\n")
-  scenarios.run(
-    main,
-    autostart: false,
-    other_programs: name => fakes.act(name, turns, last_fault),
-    scene: () => {
+  with_helpers(
+    name => fakes.act(name, turns, last_fault),
+    () => {
       result = run_command("-c calc -r ref -j 1 -", input: input)
       expect result.stdout.contains(": {right} right, 0 wrong, 0 undecided, {unchecked} unchecked")
       expect failures_in(result.stdout) == failures
@@ -278,11 +299,9 @@ test "each question has its own time limit, whatever the other copies are doing"
     report.add("{input}      the {role} didn't reply within 3s\n")
   }
 
-  scenarios.run(
-    main,
-    autostart: false,
-    other_programs: name => fakes.dawdle(name, slow, delays),
-    scene: () => {
+  with_helpers(
+    name => fakes.dawdle(name, slow, delays),
+    () => {
       file = inputs.map(input => "{input}").join("\n")
       result = run_command("-c calc -r ref -j {copies} --timeout 3s -", input: file)
       expect result.stdout == report
@@ -363,7 +382,8 @@ fn stuck_calculator() -> Script {
   Script { steps: [:read_until("\n"), :stdout("1 0.35\n"), :sleep(1000h)], ignores_signals: true }
 }
 
-const stuck_report = """
+// The report of a run at two digits that got 0.35 for 1 / 3, and never got 1 / 7.
+const stopped_report = """
   1 input: 0 right, 1 wrong, 0 undecided, 0 unchecked
 
   Wrong, by units in the last place (the worst 1 of 1)
@@ -386,7 +406,7 @@ test "after Ctrl-C, the report may take over a minute" with scenarios {
     _ = tasks.sleep(2m)
     process.signal(:cont)
     expect process.wait_for_exit(4s) == 130
-    expect process.stdout() == stuck_report
+    expect process.stdout() == stopped_report
   })
 }
 
@@ -421,7 +441,7 @@ test "an interrupted run reports all it found, whatever follows the signal" (
     }
 
     exit_code = process.wait_for_exit(4s)
-    expect (process.stdout(), process.stderr()) == (stuck_report, "")
+    expect (process.stdout(), process.stderr()) == (stopped_report, "")
     expect exit_code == Int(first.signal.exit_code())
   })
 }
@@ -448,16 +468,6 @@ test "after Ctrl-C, a failure counts only if its fresh copy had answered" with s
 }
 
 test "a helper that can't be started again doesn't lose what was found" with scenarios {
-  stdout = """
-    1 input: 0 right, 1 wrong, 0 undecided, 0 unchecked
-
-    Wrong, by units in the last place (the worst 1 of 1)
-    units  input  shown  correct
-        2  3      0.35   0.33
-
-    Stopped early, with 1 more input under way.
-
-    """
   stderr = """
     lastdigit: at 7, the calculator exited with code 9 (asking a fresh copy)
     lastdigit: can't start the calculator: once isn't a program that can be run
@@ -471,7 +481,7 @@ test "a helper that can't be started again doesn't lose what was found" with sce
 
     Exec.register_once("once", Script { runnable: false })
     expect run_command("-c once -r ref in -j 1 --digits 2")
-      == CommandResult { exit_code: 2, stdout, stderr }
+      == CommandResult { exit_code: 2, stdout: stopped_report, stderr }
   })
 }
 
@@ -493,26 +503,6 @@ test "a run that can't begin exits with 2" with scenarios {
       expect run_command("-c good -r ref in {options}").exit_code == 2
     }
   })
-}
-
-// Runs the command on these inputs, with helpers that reply as `fakes.look_up` does.
-fn expect_report(
-  options: Str,
-  inputs: Str,
-  exit_code: Int,
-  stdout: Str,
-  answers: [(Str, Str)] = [],
-  bounds: [(Str, Str)] = [],
-) {
-  scenarios.run(
-    main,
-    autostart: false,
-    other_programs: name => fakes.look_up(if name == "ref" { bounds } else { answers }),
-    scene: () => {
-      expect run_command("-c calc -r ref {options} -", input: inputs.replace(" ", "\n"))
-        == CommandResult { exit_code, stdout }
-    },
-  )
 }
 
 test "overflow and underflow can be right" with scenarios {
