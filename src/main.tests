@@ -1,12 +1,11 @@
 // These tests run the real main on a simulated machine, with the helpers in fakes.tests.
 import exec { Script }
-import unix { SignalKind }
-import server/scenarios { CommandResult, run_command, start_command }
-import ./fakes { Fault, Turn }
+import server/scenarios { CommandResult, run_command }
+import ./fakes
 
 // Runs the scene on a machine where `helper` plays every other program, and the file "in" lists the
 // inputs 3 and 7.
-fn with_helpers(helper: concurrent fn(Str) -> u8, scene: fn()) {
+pub fn with_helpers(helper: concurrent fn(Str) -> u8, scene: fn()) {
   scenarios.run(
     main,
     autostart: false,
@@ -17,7 +16,7 @@ fn with_helpers(helper: concurrent fn(Str) -> u8, scene: fn()) {
 }
 
 // Here a command chooses its helpers from `fakes.by_name`.
-fn with_tool(scene: fn()) { with_helpers(fakes.by_name, scene) }
+pub fn with_tool(scene: fn()) { with_helpers(fakes.by_name, scene) }
 
 // Runs the command on these inputs, with helpers that reply as `fakes.look_up` does.
 fn expect_report(
@@ -39,6 +38,12 @@ fn expect_report(
 
 fn refusal(message: Str) -> CommandResult {
   CommandResult { exit_code: 2, stderr: "lastdigit: {message}\n" }
+}
+
+// The number in the report's second line, or 0 if that line isn't about failures.
+pub fn failures_in(report: Str) -> Int {
+  rest = report.lines().get(1)?.strip_prefix("The calculator also failed ") else return 0
+  rest.cut(' ').0.to_int() else panic("the count is a number")
 }
 
 test "a good calculator passes" with scenarios {
@@ -75,110 +80,12 @@ test "the display's options decide what's wrong" with scenarios {
   })
 }
 
-test "a crash costs only its own input" with scenarios {
-  with_tool(() => {
-    result = run_command("-c crashing -r ref -j 1 -", input: "3\n7\n9\n")
-    expect result.exit_code == 3
-    expect result.stdout == """
-      3 inputs: 2 right, 0 wrong, 0 undecided, 1 unchecked
-
-      Unchecked
-      input  reason
-      7      the calculator exited with code 9
-
-      """
-    expect result.stderr == """
-      lastdigit: at 7, the calculator exited with code 9 (asking a fresh copy)
-      lastdigit: at 7, the calculator exited with code 9
-
-      """
-  })
-}
-
 // Every input has a different answer, so a reply that went astray would show up as wrong.
 test "many copies at once keep every reply with its input" with scenarios {
   input = List.filled_by(300, index => "{index + 1}").join("\n")
   with_tool(() => {
     expect run_command("-c good -r ref -j 7 -", input: input)
       == CommandResult { stdout: "300 inputs: 300 right, 0 wrong, 0 undecided, 0 unchecked\n" }
-  })
-}
-
-test "whatever fails, a good calculator is never called wrong" with scenarios {
-  with_tool(() => {
-    result = simulate(() => run_command("-c good -r ref -j 2 --from 2 --to 9 -n 5"))
-    expect result.stdout == "" or result.stdout.contains(" right, 0 wrong, 0 undecided, ")
-    if result.exit_code == 0 { expect result.stdout.starts_with("5 inputs: 5 right,") }
-  })
-}
-
-test "helpers that all misbehave at once never move a reply to another input" with scenarios {
-  with_tool(() => {
-    report = simulate(
-      only: [],
-      () => run_command("-c unruly_good -r unruly_ref -j 3 --timeout 0.3s --from 2 --to 9 -n 30"),
-    ).stdout
-    expect report.starts_with("30 inputs: ") and report.contains(" right, 0 wrong, 0 undecided, ")
-    expect not report.contains(" 0 right")
-  })
-}
-
-// The number in the report's second line, or 0 if that line isn't about failures.
-fn failures_in(report: Str) -> Int {
-  rest = report.lines().get(1)?.strip_prefix("The calculator also failed ") else return 0
-  rest.cut(' ').0.to_int() else panic("the count is a number")
-}
-
-type Turns = List<Turn> where 1 <= it.size <= 6
-
-// The reference has the same faults as the calculator, and none of those count.
-test "a calculator's failures are counted once each, and then the run doesn't pass" (
-  turns: Turns,
-  last_fault: Fault?,
-) with scenarios {
-  var right = 0, unchecked = 0, failures = 0, is_used = false
-  for turn in turns {
-    if turn.fault is not none and turn.even_if_fresh {
-      unchecked += 1
-      is_used = false
-    } else {
-      if not turn.refuses { right += 1 }
-      if is_used and turn.fault is some(fault) and fault != :quit { failures += 1 }
-      if turn.chatters { failures += 1 }
-      is_used = not turn.chatters
-    }
-  }
-
-  if is_used and last_fault is some(:crash | :garble | :wrong_tag) { failures += 1 }
-
-  input = List.filled_by(turns.size, index => "{index}").join("\n")
-  with_helpers(
-    name => fakes.act(name, turns, last_fault),
-    () => {
-      result = run_command("-c calc -r ref -j 1 -", input: input)
-      expect result.stdout.contains(": {right} right, 0 wrong, 0 undecided, {unchecked} unchecked")
-      expect failures_in(result.stdout) == failures
-      expect result.exit_code == if right > 0 and unchecked + failures == 0 { 0 } else { 3 }
-    },
-  )
-}
-
-test "when copies fail at once, the count agrees with the warnings" with scenarios {
-  with_tool(() => {
-    result = simulate(
-      only: [],
-      () => run_command("-c unruly_good -r unruly_ref -j 3 --timeout 0.3s --from 2 --to 9 -n 30"),
-    )
-    warnings = result.stderr.lines().filter(line => line.contains(", the calculator "))
-    between = warnings.count(line => line.starts_with("lastdigit: between questions,"))
-
-    // A second warning about an input means that the fresh copy failed too.
-    places = warnings.map(line => line.cut(',').0)
-    answered = warnings.count(
-      line => line.ends_with("(asking a fresh copy)")
-        and places.count(place => place == line.cut(',').0) == 1
-    )
-    expect failures_in(result.stdout) == between + answered
   })
 }
 
@@ -273,73 +180,10 @@ test "by default, a reply may take 10s, and doubt lasts up to 1,000 digits" with
   })
 }
 
-type Pace = quick | slow | just_in_time | just_late | very_late
-type Paces = List<Pace> where 3 <= it.size <= 8
-type FewCopies = Int where 1 <= it <= 4
-
-table delay_of(pace: Pace) -> Duration {
-  :quick        => 0.3s
-  :slow         => 1.7s
-  :just_in_time => 2.95s
-  :just_late    => 3.05s
-  :very_late    => 4s
-}
-
-test "each question has its own time limit, whatever the other copies are doing" (
-  paces: Paces,
-  copies: FewCopies,
-) with scenarios {
-  (slow, role) = each(("calc", "calculator"), ("ref", "reference"))
-  delays = paces.map(pace => delay_of(pace))
-  inputs = List.filled_by(paces.size, index => index)
-  late = inputs.filter(input => delays[input] > 3s)
-  var report = "{inputs.size} inputs: {inputs.size - late.size} right, 0 wrong, 0 undecided, {late.size} unchecked\n"
-  if not late.is_empty() { report.add("\nUnchecked\ninput  reason\n") }
-  for input in late {
-    report.add("{input}      the {role} didn't reply within 3s\n")
-  }
-
-  with_helpers(
-    name => fakes.dawdle(name, slow, delays),
-    () => {
-      file = inputs.map(input => "{input}").join("\n")
-      result = run_command("-c calc -r ref -j {copies} --timeout 3s -", input: file)
-      expect result.stdout == report
-
-      // A fresh copy would hide from the report that a reference was stopped too soon.
-      for input in inputs {
-        expect result.stderr.contains(" at {input},") == late.has(input)
-      }
-    },
-  )
-}
-
 test "a command is split as a shell would, and started only when it's needed" with scenarios {
   with_tool(() => {
     _ = run_command(`-c 'crashing a "b c" $HOME ; *' -r ref -`, input: "7")
     expect Exec.calls == [["crashing", "a", "b c", "$HOME", ";", "*"]]
-  })
-}
-
-test "a failure between questions counts, even if the run ends before that copy does"
-    with scenarios {
-  ignores_signals = each(false, true)
-  stdout = """
-    1 input: 1 right, 0 wrong, 0 undecided, 0 unchecked
-    The calculator also failed 1 time, and was replaced.
-
-    """
-  with_tool(() => {
-    Exec.register("chatty", Script {
-      steps: [:read_until("\n"), :stdout("1 0.5\nhello\n"), :read_to_end],
-      ignores_signals,
-    })
-
-    expect run_command("-c chatty -r ref -", input: "2") == CommandResult {
-      exit_code: 3,
-      stdout,
-      stderr: "lastdigit: between questions, the calculator spoke out of turn: \"hello\"\n",
-    }
   })
 }
 
@@ -361,127 +205,6 @@ test "the hunt closes in on a weak spot, in the same way however many copies run
     alone = run_command("{command} -j 1")
     expect alone.stdout.lines().count(line => line.starts_with("    2  7.")) > 50
     expect run_command("{command} -j 5") == alone
-  })
-}
-
-test "Ctrl-C reports what has been found, even behind a stuck input" with scenarios {
-  with_tool(() => {
-    Exec.register_once("stuck", Script { steps: [:sleep(1h)] })
-    Exec.register_once("stuck", Script { steps: [:read_until("\n"), :stdout("2 5\n"), :sleep(1h)] })
-    process = start_command("-c stuck -r ref in")
-    _ = tasks.sleep(5s)
-    process.signal(:int)
-    expect process.wait_for_exit(4s) == 130
-    expect process.stdout().starts_with("1 input: 0 right, 1 wrong,")
-    expect process.stdout().ends_with("\nStopped early, with 1 more input under way.\n")
-  })
-}
-
-// A calculator that gives one wrong answer, hangs, and takes a second to stop.
-fn stuck_calculator() -> Script {
-  Script { steps: [:read_until("\n"), :stdout("1 0.35\n"), :sleep(1000h)], ignores_signals: true }
-}
-
-// The report of a run at two digits that got 0.35 for 1 / 3, and never got 1 / 7.
-const stopped_report = """
-  1 input: 0 right, 1 wrong, 0 undecided, 0 unchecked
-
-  Wrong, by units in the last place (the worst 1 of 1)
-  units  input  shown  correct
-      2  3      0.35   0.33
-
-  Stopped early, with 1 more input under way.
-
-  """
-
-// Computing takes no simulated time, so a pause stands in for a long ranking.
-test "after Ctrl-C, the report may take over a minute" with scenarios {
-  with_tool(() => {
-    Exec.register("stuck", stuck_calculator())
-    process = start_command("-c stuck -r ref in -j 1 --digits 2")
-    _ = tasks.sleep(1s)
-    process.signal(:int)
-    _ = tasks.sleep(0.1s)
-    process.signal(:stop)
-    _ = tasks.sleep(2m)
-    process.signal(:cont)
-    expect process.wait_for_exit(4s) == 130
-    expect process.stdout() == stopped_report
-  })
-}
-
-table Interrupt | signal: SignalKind {
-  int           | :int
-  term          | :term
-  hup           | :hup
-}
-
-type Hindrance = signal(Interrupt) | pause(minutes: u8)
-type Hindrances = List<Hindrance> where it.size <= 3
-
-test "an interrupted run reports all it found, whatever follows the signal" (
-  first: Interrupt,
-  hindrances: Hindrances,
-) with scenarios {
-  with_tool(() => {
-    Exec.register("stuck", stuck_calculator())
-    process = start_command("-c stuck -r ref in -j 1 --digits 2")
-    _ = tasks.sleep(1s)
-    process.signal(first.signal)
-    for hindrance in hindrances {
-      _ = tasks.sleep(0.25s)
-      match hindrance {
-        :signal(next) => process.signal(next.signal)
-        :pause(minutes) => {
-          process.signal(:stop)
-          _ = tasks.sleep(1m * minutes)
-          process.signal(:cont)
-        }
-      }
-    }
-
-    exit_code = process.wait_for_exit(4s)
-    expect (process.stdout(), process.stderr()) == (stopped_report, "")
-    expect exit_code == Int(first.signal.exit_code())
-  })
-}
-
-test "after Ctrl-C, a failure counts only if its fresh copy had answered" with scenarios {
-  (delay, failures) = each((1s, 1), (1h, 0))
-  with_tool(() => {
-    Exec.register_once("calc", Script {
-      code: 9,
-      steps: [:read_until("\n"), :stdout("1 5\n"), :read_until("\n")],
-    })
-
-    Exec.register_once("calc", Script {
-      steps: [:read_until("\n"), :sleep(delay), :stdout("4 5\n"), :read_to_end],
-    })
-
-    Exec.register("stuck", Script { steps: [:sleep(1h)] })
-    process = start_command("-c calc -r stuck -j 1 in")
-    _ = tasks.sleep(5s)
-    process.signal(:int)
-    expect process.wait_for_exit(4s) == 130
-    expect failures_in(process.stdout()) == failures
-  })
-}
-
-test "a helper that can't be started again doesn't lose what was found" with scenarios {
-  stderr = """
-    lastdigit: at 7, the calculator exited with code 9 (asking a fresh copy)
-    lastdigit: can't start the calculator: once isn't a program that can be run
-
-    """
-  with_tool(() => {
-    Exec.register_once("once", Script {
-      code: 9,
-      steps: [:read_until("\n"), :stdout("1 0.35\n"), :sleep(3s)],
-    })
-
-    Exec.register_once("once", Script { runnable: false })
-    expect run_command("-c once -r ref in -j 1 --digits 2")
-      == CommandResult { exit_code: 2, stdout: stopped_report, stderr }
   })
 }
 
