@@ -1,5 +1,4 @@
 // These tests run the real main on a simulated machine, with the helpers in fakes.tests.
-import exec { Script }
 import server/scenarios { CommandResult, run_command }
 import ./fakes
 
@@ -19,7 +18,7 @@ pub fn with_helpers(helper: concurrent fn(Str) -> u8, scene: fn()) {
 pub fn with_tool(scene: fn()) { with_helpers(fakes.by_name, scene) }
 
 // Runs the command on these inputs, with helpers that reply as `fakes.look_up` does.
-fn expect_report(
+pub fn expect_report(
   options: Str,
   inputs: Str,
   exit_code: Int,
@@ -34,10 +33,6 @@ fn expect_report(
         == CommandResult { exit_code, stdout }
     },
   )
-}
-
-fn refusal(message: Str) -> CommandResult {
-  CommandResult { exit_code: 2, stderr: "lastdigit: {message}\n" }
 }
 
 // The number in the report's second line, or 0 if that line isn't about failures.
@@ -86,145 +81,6 @@ test "many copies at once keep every reply with its input" with scenarios {
   with_tool(() => {
     expect run_command("-c good -r ref -j 7 -", input: input)
       == CommandResult { stdout: "300 inputs: 300 right, 0 wrong, 0 undecided, 0 unchecked\n" }
-  })
-}
-
-test "generated inputs follow the listed ones" with scenarios {
-  with_tool(() => {
-    expect run_command("-c good -r ref in --from -5 --to 5 -n 40").stdout
-      == "42 inputs: 41 right, 0 wrong, 0 undecided, 0 unchecked, 1 refused by both\n"
-  })
-}
-
-test "a comment ends at a CR, and hides no input after it" with scenarios {
-  stdout = """
-    3 inputs: 1 right, 2 wrong, 0 undecided, 0 unchecked
-
-    Wrong, by units in the last place (the worst 2 of 2)
-    units  input  shown  correct
-        2  7      9      7
-        1  8      9      8
-
-    """
-  with_tool(() => {
-    expect run_command("-c nines -r identity --digits 1 -", input: "9 # nine\r8\r\n# seven\r\r7\n")
-      == CommandResult { exit_code: 1, stdout }
-  })
-}
-
-test "a search skips a listed value, and that doesn't use up --count" with scenarios {
-  stdout = """
-    3 inputs: 0 right, 3 wrong, 0 undecided, 0 unchecked
-
-    Wrong, by units in the last place (the worst 3 of 3)
-    units  input  shown  correct
-        3  6.0    9      6
-        2  7      9      7
-        1  8      9      8
-
-    """
-  with_tool(() => {
-    expect run_command("-c nines -r identity --digits 1 --from 6 --to 8 -n 2 -", input: "60e-1\n")
-      == CommandResult { exit_code: 1, stdout }
-  })
-}
-
-test "listed inputs may repeat, and rule out only their exact values" with scenarios {
-  with_tool(() => {
-    command = "-c good -r ref --digits 1 --from 6 --to 8 -n 50 -"
-    expect run_command(command, input: "8\n8.0\n7.04\n")
-      == CommandResult { stdout: "5 inputs: 5 right, 0 wrong, 0 undecided, 0 unchecked\n" }
-  })
-}
-
-test "a listed input reaches both helpers and the report with every digit" with scenarios {
-  input = "7.{"1234567890".repeat(12)}"
-  with_tool(() => {
-    Exec.register("calc", Script { steps: [:read_until("\n"), :stdout("1 5\n"), :read_to_end] })
-    Exec.register("exact", Script { steps: [:read_until("\n"), :stdout("2 6 6\n"), :read_to_end] })
-    expect run_command("-c calc -r exact --digits 1 -", input: input).stdout
-      .ends_with("\n    1  {input}  5      6\n")
-    expect Exec.stdin_of(0) == "1 {input}\n"
-    expect Exec.stdin_of(1) == "2 {input} 6\n"
-  })
-}
-
-test "each seed has its own inputs, and gives them every time" with scenarios {
-  with_tool(() => {
-    command = "-c weak -r ref -j 1 --from 7 --to 7.9 -n 4"
-    seeds = [1, 2, 3, 0, -1, 257, 1 + (1 << 32), Int.max_value(), Int.min_value()]
-    reports = seeds.map(seed => run_command("{command} --seed {seed}").stdout)
-    expect reports.all(report => report.starts_with("4 inputs: 0 right, 4 wrong,"))
-    expect Set.of(reports).size == seeds.size
-    expect run_command(command).stdout == reports[0]
-    expect run_command("{command} --seed 2").stdout == reports[1]
-  })
-}
-
-test "the defaults are 1,000 inputs, 10 digits, 20 errors and 4 copies" with scenarios {
-  with_tool(() => {
-    lines = run_command("-c weak -r ref --from 7 --to 7.9").stdout.lines().map(line => "{line}")
-    expect lines[2] == "Wrong, by units in the last place (the worst 20 of 1,000)"
-    expect lines[4].starts_with("2000000  7.")
-    expect Exec.calls.count(words => words[0] == "weak") == 4
-    expect Exec.calls.count(words => words[0] == "ref") == 4
-  })
-}
-
-test "by default, a reply may take 10s, and doubt lasts up to 1,000 digits" with scenarios {
-  with_tool(() => {
-    Exec.register("stuck", Script { steps: [:sleep(1h)] })
-    expect run_command("-c stuck -r ref in").stdout.ends_with("didn't reply within 10s\n")
-    expect run_command("-c good -r loose --digits 4 -", input: "6.4").stdout
-      .contains("\nUndecided at 1,000 digits\n")
-  })
-}
-
-test "a command is split as a shell would, and started only when it's needed" with scenarios {
-  with_tool(() => {
-    _ = run_command(`-c 'crashing a "b c" $HOME ; *' -r ref -`, input: "7")
-    expect Exec.calls == [["crashing", "a", "b c", "$HOME", ";", "*"]]
-  })
-}
-
-// At no places, the weak spot's answers all show as a correct 0. Blind picks would hit it about 4
-// times, but it begins at the listed 7.
-test "worn guard digits steer the hunt before any result is wrong" with scenarios {
-  with_tool(() => {
-    expect run_command(
-      "-c weak -r ref in -j 1 --digits 4 --places 0 --from 3 --to 9000 -n 300"
-    ).exit_code == 0
-    expect Exec.stdin_of(0).count(" 7.") > 20
-  })
-}
-
-// The weak spot has 1,000 of the 54,001 inputs, so 600 blind picks would hit it about 6 times.
-test "the hunt closes in on a weak spot, in the same way however many copies run" with scenarios {
-  with_tool(() => {
-    command = "-c weak -r ref in --digits 4 --from 0.001 --to 1000 -n 600 --top 600"
-    alone = run_command("{command} -j 1")
-    expect alone.stdout.lines().count(line => line.starts_with("    2  7.")) > 50
-    expect run_command("{command} -j 5") == alone
-  })
-}
-
-test "a run that can't begin exits with 2" with scenarios {
-  with_tool(() => {
-    Exec.register("absent", Script { runnable: false })
-    expect run_command("-c good -r absent in")
-      == refusal("can't start the reference: absent isn't a program that can be run")
-    expect run_command("-c good -r ref x") == refusal("\"x\": no such file or folder")
-    expect run_command("-c good -r ref -", input: "1\none")
-      == refusal("-: line 2 isn't a decimal number")
-    expect run_command("-c good -r ref --from 2 --to 1")
-      == refusal("there's no 10-digit number from 2 up to 1")
-    for range in ["", "--from 1", "--to 1", "--from one --to 2"] {
-      expect run_command("-c good -r ref {range}").exit_code == 2
-    }
-
-    for options in ["-c ''", "-c \"'a\"", "--digits 0", "--max-digits 9", "--timeout 0s", "-j 0"] {
-      expect run_command("-c good -r ref in {options}").exit_code == 2
-    }
   })
 }
 
@@ -458,89 +314,6 @@ test "--min-exponent may be given alone" with scenarios {
   )
 }
 
-test "a search keeps within the exponents, but listed inputs needn't" with scenarios {
-  stdout = "57 inputs: 57 right (2 out of range), 0 wrong, 0 undecided, 0 unchecked\n"
-  expect_report(
-    "--digits 1 --min-exponent -1 --max-exponent 1 --from -500 --to 500",
-    inputs: "300 0.05 7.0",
-    exit_code: 0,
-    stdout: stdout,
-  )
-}
-
-test "a search from zero reaches down to --min-exponent" with scenarios {
-  stdout = """
-    83 inputs: 82 right, 1 wrong, 0 undecided, 0 unchecked
-
-    Wrong, by units in the last place (the worst 1 of 1)
-    units  input  shown  correct
-        3  3e-9   0      3e-9
-
-    """
-  expect_report(
-    "--digits 1 --min-exponent -9 --from 0 --to 1",
-    inputs: "",
-    exit_code: 1,
-    stdout: stdout,
-    answers: [("3e-9", "0")],
-  )
-}
-
-test "a search across zero gives the smallest inputs all of their digits" with scenarios {
-  stdout = """
-    1,443 inputs: 1,442 right, 1 wrong, 0 undecided, 0 unchecked
-
-    Wrong, by units in the last place (the worst 1 of 1)
-    units  input    shown    correct
-        2  -1.1e-8  -1.3e-8  -1.1e-8
-
-    """
-  expect_report(
-    "--digits 2 --min-exponent -8 --from -1 --to 1 -n 2000",
-    inputs: "",
-    exit_code: 1,
-    stdout: stdout,
-    answers: [("-1.1e-8", "-1.3e-8")],
-  )
-}
-
-test "without --min-exponent, a search stops short of zero" with scenarios {
-  expect_report(
-    "--digits 1 --max-exponent 9 --from 0 --to 1",
-    inputs: "",
-    exit_code: 0,
-    stdout: "20 inputs: 20 right, 0 wrong, 0 undecided, 0 unchecked\n",
-    answers: [("3e-9", "0")],
-  )
-}
-
-test "the default count finds a square that underflows too soon" with scenarios {
-  range = each("--from 0 --to 1", "--from -9e99 --to 9e99")
-  with_tool(() => {
-    expect run_command("-c flushing_square -r square --min-exponent -99 {range}").exit_code == 1
-  })
-}
-
-test "exponents are refused beyond their limits, or if they leave a range no input" with scenarios {
-  with_tool(() => {
-    expect run_command("-c good -r ref --max-exponent 99 --from 1e100 --to 1e101 -")
-      == refusal("there's no 10-digit number from 1e100 up to 1e101 within the display's exponents")
-    for (options, exit_code) in [
-      ("--min-exponent 0 --max-exponent 0 --overflow error", 0),
-      ("--min-exponent -99999 --max-exponent 99999", 0),
-      ("--min-exponent 1", 2),
-      ("--min-exponent -100000", 2),
-      ("--max-exponent -1", 2),
-      ("--max-exponent 100000", 2),
-      ("--overflow error", 2),
-      ("--overflow largest --min-exponent -9", 2),
-      ("--overflow zero --max-exponent 9", 2),
-    ] {
-      expect run_command("-c good -r ref in {options}").exit_code == exit_code
-    }
-  })
-}
-
 test "a run passes if its errors are all tolerated" with scenarios {
   expect_report(
     "--digits 3 --tolerance 1",
@@ -687,14 +460,5 @@ test "a search steers toward tolerated errors, and asks what it would without th
     expect Exec.stdin_of(3) == Exec.stdin_of(1)
     expect Exec.stdin_of(2).count(" 7.") > 50
     expect Exec.stdin_of(3).contains(" 6.4 40\n")
-  })
-}
-
-test "a tolerance has to be a whole number from 0 to 1,000,000" with scenarios {
-  with_tool(() => {
-    for value in ["1000001", "-1", "1.5", "one", "''", "18446744073709551617"] {
-      result = run_command("-c good -r ref in --tolerance {value}")
-      expect result.exit_code == 2 and result.stdout == "" and result.stderr.contains("tolerance")
-    }
   })
 }
