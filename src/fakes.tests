@@ -87,6 +87,8 @@ fn compute(routine: Str, question: Question) -> Text {
     "square" => "{square(x)} {square(x)}"
     "flushing_square" if not x.is_negative() and x.compare(Number(1, -45)) <= 0 => "0"
     "flushing_square" => "{square(x)}"
+    "cliff" => if x.compare(Number(cliff)) < 0 { "1 1" } else { "1e200 1e200" }
+    "backward_cliff" => if backward_cliff_overflows(x) { "error" } else { "1" }
 
     // The rest work out 1 / x.
     _ if x.is_zero() => "error"
@@ -101,6 +103,15 @@ fn compute(routine: Str, question: Question) -> Text {
     }
     else => panic("a test's helper is misspelled")
   }
+}
+
+// The "cliff" routine is 1 below this input, and 1e200 from there on.
+const cliff = 6_283_185_307
+
+// This has the two sides backward, apart from the two inputs at the very edge.
+fn backward_cliff_overflows(x: Number) -> Bool {
+  is_beyond = x.compare(Number(cliff)) >= 0
+  if is_between(x, cliff - 1, cliff + 1) { is_beyond } else { not is_beyond }
 }
 
 fn square(x: Number) -> Number {

@@ -148,6 +148,10 @@ def clean_exits_and_the_references_failures_do_not_count():
     expect(start(calculator, 3, "-j", "1", reference=reference), 0, all_right(3))
 
 
+def a_crash_after_the_input_closes_does_not_count():
+    expect(start("cat; kill -KILL $$", 2, "-j", "1"), 0, all_right(2))
+
+
 def unruly_helpers_lose_no_reply():
     for misdeed, is_failure in [
             ('echo "$tag 0"', True), ("exit 0", False), ("exec <&-", False), ("printf 7", True)]:
@@ -294,6 +298,7 @@ for name in ["SEGV", "TERM", "KILL"]:
 a_crash_is_reported_beside_a_wrong_zero()
 half_a_line_and_a_clean_exit_do_not_count()
 clean_exits_and_the_references_failures_do_not_count()
+a_crash_after_the_input_closes_does_not_count()
 unruly_helpers_lose_no_reply()
 for ending in [None, signal.SIGINT, signal.SIGTERM, signal.SIGHUP, signal.SIGKILL]:
     no_process_outlives_the_run(ending)

@@ -24,6 +24,30 @@ test "a crash costs only its own input" with scenarios {
   })
 }
 
+test "each kind of bad reply leaves its own input unchecked" with scenarios {
+  stdout = """
+    5 inputs: 2 right, 0 wrong, 0 undecided, 3 unchecked
+
+    Unchecked
+    input  reason
+    2      the calculator didn't begin its reply with the question's tag: "0 2"
+    3      the calculator sent an unreadable reply: "nan"
+    4      the reference sent a lower bound above its upper bound: "5 3"
+
+    """
+  with_helpers(
+    name => fakes.look_up(if name == "ref" { [("4", "5 3")] } else { [("3", "nan")] }),
+    () => {
+      Exec.register_once("calc", Script {
+        steps: [:read_until("\n"), :stdout("0 2\n"), :read_to_end],
+      })
+
+      result = run_command("-c calc -r ref -j 1 -", input: "2\n1\n3\n4\n5\n")
+      expect (result.exit_code, result.stdout) == (3, stdout)
+    },
+  )
+}
+
 test "whatever fails, a good calculator is never called wrong" with scenarios {
   with_tool(() => {
     result = simulate(() => run_command("-c good -r ref -j 2 --from 2 --to 9 -n 5"))
@@ -115,6 +139,18 @@ test "a failure between questions counts, even if the run ends before that copy 
       stdout,
       stderr: "lastdigit: between questions, the calculator spoke out of turn: \"hello\"\n",
     }
+  })
+}
+
+test "a crash after the helpers' input closes isn't counted" with scenarios {
+  with_tool(() => {
+    Exec.register("calc", Script {
+      code: 9,
+      steps: [:read_until("\n"), :stdout("1 2\n"), :read_to_end],
+    })
+
+    expect run_command("-c calc -r identity -", input: "2")
+      == CommandResult { stdout: "1 input: 1 right, 0 wrong, 0 undecided, 0 unchecked\n" }
   })
 }
 

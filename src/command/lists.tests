@@ -1,7 +1,7 @@
 // Runs on inputs that the user lists.
 import exec { Script }
 import server/scenarios { CommandResult, run_command }
-import ../main { with_tool }
+import ../main { expect_report, with_tool }
 
 test "a comment ends at a CR, and hides no input after it" with scenarios {
   stdout = """
@@ -61,4 +61,19 @@ test "listed inputs may repeat, and rule out only their exact values" with scena
     expect run_command(command, input: "8\n8.0\n7.04\n")
       == CommandResult { stdout: "5 inputs: 5 right, 0 wrong, 0 undecided, 0 unchecked\n" }
   })
+}
+
+test "a listed -0 is sent as 0" with scenarios {
+  stdout = """
+    1 input: 0 right, 1 wrong, 0 undecided, 0 unchecked
+
+    Wrong, by units in the last place (the worst 1 of 1)
+    units  input  shown   correct
+        2  0      0.0200  0.00
+
+    """
+  expect_report("--digits 3", inputs: "-0", exit_code: 1, stdout: stdout, answers: [
+    ("-0", "7"),
+    ("0", "0.02"),
+  ])
 }

@@ -1,5 +1,5 @@
 // Which inputs a search generates, and where it steers.
-import server/scenarios { run_command }
+import server/scenarios { CommandResult, run_command }
 import ../main { expect_report, with_tool }
 
 test "each seed has its own inputs, and gives them every time" with scenarios {
@@ -95,5 +95,14 @@ test "the default count finds a square that underflows too soon" with scenarios 
   range = each("--from 0 --to 1", "--from -9e99 --to 9e99")
   with_tool(() => {
     expect run_command("-c flushing_square -r square --min-exponent -99 {range}").exit_code == 1
+  })
+}
+
+// Only the two inputs at the edge are right, so nothing else can lead the search there.
+test "false and missing errors lead a search to where overflow begins" with scenarios {
+  with_tool(() => {
+    command = "-c backward_cliff -r cliff --max-exponent 99 --from 1e9 --to 9e9 -n 5000 --top 0"
+    stdout = "5,000 inputs: 2 right (1 out of range), 4,998 wrong, 0 undecided, 0 unchecked\n"
+    expect run_command(command) == CommandResult { exit_code: 1, stdout }
   })
 }

@@ -52,6 +52,24 @@ test "a tolerated result is enough to pass, with none that's right" with scenari
   )
 }
 
+test "the tolerance can cover a wrong sign" with scenarios {
+  stdout = """
+    2 inputs: 0 right, 1 tolerated, 1 wrong, 0 undecided, 0 unchecked
+
+    Wrong, by units in the last place (the worst 1 of 1)
+    units  input  shown  correct
+        3  0.02   -0.01  0.02
+
+    """
+  expect_report(
+    "--places 2 --tolerance 2",
+    inputs: "0.01 0.02",
+    exit_code: 1,
+    stdout: stdout,
+    answers: [("0.01", "-0.01"), ("0.02", "-0.01")],
+  )
+}
+
 test "no tolerance covers a false or missing error, or a missed zero" with scenarios {
   stdout = """
     7 inputs: 1 right (1 out of range), 2 tolerated, 4 wrong, 0 undecided, 0 unchecked

@@ -36,6 +36,42 @@ test "the display's options decide what's wrong" with scenarios {
   })
 }
 
+test "with half_even, a tie goes to the even digit" with scenarios {
+  stdout = """
+    4 inputs: 3 right, 1 wrong, 0 undecided, 0 unchecked
+
+    Wrong, by units in the last place (the worst 1 of 1)
+    units  input  shown  correct
+        1  1.25   1.3    1.2
+
+    """
+  expect_report(
+    "--digits 2 --rounding half_even",
+    inputs: "1.25 1.35 -1.25 9.95",
+    exit_code: 1,
+    stdout: stdout,
+    answers: [("1.25", "1.3"), ("1.35", "1.4"), ("-1.25", "-1.2"), ("9.95", "10")],
+  )
+}
+
+test "units beyond the largest Int are ranked with the rest, and shortened" with scenarios {
+  stdout = """
+    3 inputs: 0 right, 3 wrong, 0 undecided, 0 unchecked
+
+    Wrong, by units in the last place (the worst 3 of 3)
+                  units  input  shown                        correct
+           >=9.99e99998  3      1.0000000000000000000e99999  3
+              >=9.22e18  2      9223372036854775810          2
+    9223372036854775807  1      9223372036854775808          1
+
+    """
+  expect_report("--digits 20 --places 0", inputs: "1 2 3", exit_code: 1, stdout: stdout, answers: [
+    ("1", "9223372036854775808"),
+    ("2", "9223372036854775810"),
+    ("3", "1e99999"),
+  ])
+}
+
 // Every input has a different answer, so a reply that went astray would show up as wrong.
 test "many copies at once keep every reply with its input" with scenarios {
   input = List.filled_by(300, index => "{index + 1}").join("\n")
