@@ -139,11 +139,11 @@ pub fn Inputs.learn(edit self, input: Number, outcome: Outcome, display: Display
 
   edit search = @search else return
   match outcome {
-    :right(settled) | :wrong(settled) => {
-      search.learn(input, settled.miss)
-      search.learn_bounds(input, settled.bounds, display)
+    :right_in_range(measured) | :different_number(measured) => {
+      search.learn(input, measured.miss)
+      search.learn_bounds(input, measured.bounds, display)
     }
-    :out_of_range(bounds) | :unitless(_, bounds) | :undecided(_, bounds) =>
+    :right_out_of_range(bounds) | :false_or_missing_error(_, bounds) | :undecided(_, bounds) =>
       search.learn_bounds(input, bounds, display)
     :both_refused | :unchecked(_) => search.learn_bounds(input, none, display)
   }

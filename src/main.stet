@@ -160,8 +160,8 @@ fn hunt_and_report(options: Options, edit hunt: Hunt) -> u8 {
   claim if result == 0 {
     hunt.findings.right + hunt.findings.tolerated > 0
       and hunt.findings.failures == 0
-      and hunt.findings.wrong.is_empty()
-      and hunt.findings.unitless.is_empty()
+      and hunt.findings.wrong_numbers.is_empty()
+      and hunt.findings.false_or_missing_errors.is_empty()
       and hunt.findings.undecided.is_empty()
       and hunt.findings.unchecked.is_empty()
   }

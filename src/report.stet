@@ -15,8 +15,8 @@ const max_int_digits = 19
 pub fn render(findings: Findings, rules: Rules, top: Size) -> Text {
   summary(findings)
     + failures_line(findings.failures)
-    + unitless_section(findings, rules.display, top)
-    + wrong_section(findings, rules.display, top)
+    + false_or_missing_section(findings, rules.display, top)
+    + ranking_section(findings, rules.display, top)
     + undecided_section(findings, rules)
     + unchecked_section(findings)
 }
@@ -48,29 +48,31 @@ fn failures_line(failures: Size) -> Text {
   "The calculator also failed {failures.with_noun("time")}, and was replaced.\n"
 }
 
-fn unitless_section(findings: Findings, display: Display, top: Size) -> Text {
+fn false_or_missing_section(findings: Findings, display: Display, top: Size) -> Text {
   // The rows are the first that were found, in that order.
   claim any section(_, _, rows, _) returned text {
     text == result
-      and rows.size == min(top, findings.unitless.size)
-      and every at, cells in rows { cells.first() == "{findings.unitless[at].input}" }
+      and rows.size == min(top, findings.false_or_missing_errors.size)
+      and every at, cells in rows {
+        cells.first() == "{findings.false_or_missing_errors[at].input}"
+      }
   }
 
-  rows = findings.unitless.first_items(top).map(wrong => row([
+  rows = findings.false_or_missing_errors.first_items(top).map(wrong => row([
     "{wrong.input}",
     display.spell_answer(wrong.answer),
     display.spell(wrong.bounds.low),
   ]))
 
-  title = "Wrongly refused or answered (the first {rows.size.with_commas()} of {findings.unitless.size.with_commas()})"
+  title = "Wrongly refused or answered (the first {rows.size.with_commas()} of {findings.false_or_missing_errors.size.with_commas()})"
   section(title, ["input", "shown", "correct"], rows, [])
 }
 
-fn wrong_section(findings: Findings, display: Display, top: Size) -> Text {
+fn ranking_section(findings: Findings, display: Display, top: Size) -> Text {
   // The rows are the top of the ranking, in its order.
   claim any section(_, _, rows, _) returned text {
     text == result
-      and rows.size == min(top, findings.wrong.size)
+      and rows.size == min(top, findings.wrong_numbers.size)
       and any Findings.ranked(_) returned ranked {
         every at, cells in rows {
           ranked.get(at) is some(wrong) and cells.get(1) == "{wrong.input}"
@@ -85,7 +87,7 @@ fn wrong_section(findings: Findings, display: Display, top: Size) -> Text {
     display.spell(wrong.correct),
   ]))
 
-  title = "Wrong, by units in the last place (the worst {rows.size.with_commas()} of {findings.wrong.size.with_commas()})"
+  title = "Wrong, by units in the last place (the worst {rows.size.with_commas()} of {findings.wrong_numbers.size.with_commas()})"
   section(title, ["units", "input", "shown", "correct"], rows, [:right])
 }
 

@@ -17,14 +17,15 @@ fn Rules.can_judge(self, answer: Number?) -> Bool {
   answer is not none or @display.exponents.max is not none
 }
 
-pub data Settled { answer: Number, correct: Number, bounds: Bounds, miss: Miss }
+// A result in which a number is shown and a number should be, with how far apart they are.
+pub data Measured { answer: Number, correct: Number, bounds: Bounds, miss: Miss }
 
 // Here and in a stage, `answer` is none if the calculator said "error".
 pub type Outcome =
-  | right(Settled)
-  | out_of_range(Bounds)                       // It's right, and a bound overflows or underflows.
-  | wrong(Settled)                             // It may yet be counted as tolerated.
-  | unitless(answer: Number?, bounds: Bounds)  // It's wrong, by a false or missing "error".
+  | right_in_range(Measured)
+  | right_out_of_range(Bounds)  // A bound overflows or underflows.
+  | different_number(Measured)  // It's wrong, unless it's tolerated.
+  | false_or_missing_error(answer: Number?, bounds: Bounds)
   | undecided(answer: Number?, bounds: Bounds)
   | both_refused     // Both helpers said "error".
   | unchecked(Text)  // There was nothing to compare, for this reason.
@@ -127,16 +128,16 @@ spec fn is_justified(
   correct = display.displayed(bounds.low.value())
   is_settled = bounds.agree_on(display)
   match next {
-    :done(:right(found) | :wrong(found)) => is_settled
-      and (next is :done(:right(_))) == (shown == correct)
+    :done(:right_in_range(found) | :different_number(found)) => is_settled
+      and (next is :done(:right_in_range(_))) == (shown == correct)
       and not (shown == correct and bounds.leave_range_of(display))
       and calculated == found.answer
       and found.bounds == bounds
       and correct == found.correct.value()
       and found.miss.measures(display, found.answer.value(), found.correct.value(), bounds)
-    :done(:out_of_range(last)) =>
+    :done(:right_out_of_range(last)) =>
       is_settled and shown == correct and bounds.leave_range_of(display) and last == bounds
-    :done(:unitless(kept, last)) =>
+    :done(:false_or_missing_error(kept, last)) =>
       is_settled and (shown is none) != (correct is none) and kept == calculated and last == bounds
     :done(:undecided(kept, last)) =>
       not is_settled and asked >= rules.max_precision and kept == calculated and last == bounds
@@ -183,15 +184,14 @@ fn after_reference(
 
   display = rules.display
   match judge(display, calculated, bounds) {
-    :right(_) if bounds.are_out_of_range(display) => :done(:out_of_range(bounds))
-    :right(correct) => :done(
-      :right(
-        settle(display, calculated, bounds, correct) else panic("a right error is out of range")
-      )
-    )
-    :wrong(correct) => match take settle(display, calculated, bounds, correct) {
-      some(settled) => :done(:wrong(settled))
-      none => :done(:unitless(calculated, bounds))
+    :right(_) if bounds.are_out_of_range(display) => :done(:right_out_of_range(bounds))
+    :right(correct) => match take measure_result(display, calculated, bounds, correct) {
+      some(measured) => :done(:right_in_range(measured))
+      none => panic("a right error is out of range")
+    }
+    :wrong(correct) => match take measure_result(display, calculated, bounds, correct) {
+      some(measured) => :done(:different_number(measured))
+      none => :done(:false_or_missing_error(calculated, bounds))
     }
     :in_doubt if precision >= rules.max_precision => :done(:undecided(calculated, bounds))
     :in_doubt => :bounding(calculated, min(2 * precision, rules.max_precision), earlier + [bounds])
@@ -199,12 +199,17 @@ fn after_reference(
 }
 
 // Returns none if "error" is shown, or should be.
-fn settle(display: Display, calculated: Number?, bounds: Bounds, agreed: Number?) -> Settled? {
+fn measure_result(
+  display: Display,
+  calculated: Number?,
+  bounds: Bounds,
+  agreed: Number?,
+) -> Measured? {
   proved require agreed?.value() == display.displayed(bounds.low.value())
 
   answer = try calculated
   correct = try agreed
-  Settled { answer, correct, bounds, miss: try measure(display, answer, correct, bounds) }
+  Measured { answer, correct, bounds, miss: try measure(display, answer, correct, bounds) }
 }
 
 fn unchecked(take reason: Text) -> Stage { :done(:unchecked(reason)) }

@@ -20,14 +20,14 @@ fn play(replies: [Reply], under: Rules = rules) -> (Outcome, List<Int>) {
 
 test "a clear case asks the reference once" {
   (outcome, precisions) = play([answer("1.41"), bounds("1.414", "1.4143")])
-  expect outcome is :right(_)
+  expect outcome is :right_in_range(_)
   expect precisions == [8]
 }
 
 test "doubt doubles the digits until it's settled" {
   doubtful = bounds("1.4149", "1.4151")
   (outcome, precisions) = play([answer("1.41"), doubtful, doubtful, bounds("1.41501", "1.41502")])
-  expect outcome is :wrong(settled) and "{settled.correct}" == "1.42"
+  expect outcome is :different_number(measured) and "{measured.correct}" == "1.42"
   expect precisions == [8, 16, 32]
 }
 
@@ -40,7 +40,7 @@ test "doubt that lasts to the limit is undecided" {
 
 test "even the first question keeps to the limit, and can settle the case" {
   (outcome, precisions) = play([answer("7"), bounds("1", "1")], Rules { ..rules, max_precision: 4 })
-  expect outcome is :wrong(_)
+  expect outcome is :different_number(_)
   expect precisions == [4]
 }
 
@@ -65,13 +65,13 @@ fn ranged(exponents: Exponents = Exponents { min: -9, max: 9 }) -> Rules {
 
 test "with a largest exponent, an error is judged, whether it's said or displayed" {
   error: Reply = each(:no_value, answer("1e10"), answer("-1e10"))
-  expect play([error, bounds("1e10", "1e90")], ranged()).0 is :out_of_range(_)
-  expect play([error, bounds("1", "1")], ranged()).0 is :unitless(_, _)
-  expect play([error, bounds("0", "1e-90")], ranged()).0 is :unitless(_, _)
+  expect play([error, bounds("1e10", "1e90")], ranged()).0 is :right_out_of_range(_)
+  expect play([error, bounds("1", "1")], ranged()).0 is :false_or_missing_error(_, _)
+  expect play([error, bounds("0", "1e-90")], ranged()).0 is :false_or_missing_error(_, _)
 
   doubtful = each(bounds("-1e20", "1e20"), bounds("9.99e9", "1e20"))
   (outcome, precisions) = play([error, doubtful, bounds("1e10", "1e10")], ranged())
-  expect outcome is :out_of_range(_)
+  expect outcome is :right_out_of_range(_)
   expect precisions == [8, 16]
 }
 
@@ -80,10 +80,11 @@ test "a smallest exponent alone leaves an error unchecked" {
 }
 
 test "a right result is out of range just if one of its last bounds is" {
-  expect play([answer("0"), bounds("0", "1e-20")], ranged()).0 is :out_of_range(_)
-  expect play([answer("0"), bounds("-1e-20", "0")], ranged()).0 is :out_of_range(_)
-  expect play([answer("1e-20"), bounds("-1e-20", "1"), bounds("0", "0")], ranged()).0 is :right(_)
+  expect play([answer("0"), bounds("0", "1e-20")], ranged()).0 is :right_out_of_range(_)
+  expect play([answer("0"), bounds("-1e-20", "0")], ranged()).0 is :right_out_of_range(_)
+  expect play([answer("1e-20"), bounds("-1e-20", "1"), bounds("0", "0")], ranged()).0
+    is :right_in_range(_)
 
   fixed = Rules { ..rules, display: Display { ..ranged().display, finest_place: -2 } }
-  expect play([answer("0"), bounds("1e-20", "1e-20")], fixed).0 is :right(_)
+  expect play([answer("0"), bounds("1e-20", "1e-20")], fixed).0 is :right_in_range(_)
 }

@@ -66,7 +66,7 @@ def expected_rows(mode, places, least, most, overflow, tolerance):
             return (10 * top - last_place(top, places)).copy_sign(number)
         return number
 
-    out_of_range, tolerated, unitless, wrong, undecided = 0, 0, [], [], []
+    out_of_range, tolerated, false_or_missing, wrong_numbers, undecided = 0, 0, [], [], []
     for index in range(CASES):
         truth, answer = case(index)
         low, high = map(show, bounds(truth, MAX_DIGITS))
@@ -76,18 +76,19 @@ def expected_rows(mode, places, least, most, overflow, tolerance):
         if low != high:
             undecided.append([index, shown, low, high])
         elif isinstance(shown, str) != isinstance(correct, str):
-            unitless.append([index, shown, correct])
+            false_or_missing.append([index, shown, correct])
         elif shown not in [correct, "error"]:
             units = abs(shown - correct) / last_place(correct, places)
             if correct != 0 and units <= tolerance:
                 tolerated += 1
             else:
-                wrong.append([units.to_integral_value(decimal.ROUND_UP), index, shown, correct])
+                wrong_numbers.append(
+                    [units.to_integral_value(decimal.ROUND_UP), index, shown, correct])
         else:
             asked = (bounds(truth, digits) for digits in [9, 18, 36, MAX_DIGITS])
             last = next(pair for pair in asked if show(pair[0]) == show(pair[1]))
             out_of_range += any(show(bound) != rounded(bound) for bound in last)
-    return out_of_range, tolerated, unitless, wrong, undecided
+    return out_of_range, tolerated, false_or_missing, wrong_numbers, undecided
 
 
 def rows(report, title):
@@ -109,9 +110,9 @@ def check(mode, places, least=None, most=None, overflow=None, tolerance=None):
         input="\n".join(map(str, range(CASES))), capture_output=True, text=True, timeout=120)
     assert (run.returncode, run.stderr) == (1, ""), run
 
-    out_of_range, tolerated, unitless, wrong, undecided = expected_rows(
+    out_of_range, tolerated, false_or_missing, wrong_numbers, undecided = expected_rows(
         mode, places, least, most, overflow, tolerance or 0)
-    wrong_count = len(unitless) + len(wrong)
+    wrong_count = len(false_or_missing) + len(wrong_numbers)
     right = f"{CASES - tolerated - wrong_count - len(undecided):,} right"
     if out_of_range:
         right += f" ({out_of_range:,} out of range)"
@@ -120,11 +121,11 @@ def check(mode, places, least=None, most=None, overflow=None, tolerance=None):
     summary, *sections = run.stdout.split("\n\n")
     assert summary == (f"{CASES:,} inputs: {right}, {wrong_count:,} wrong, "
                        f"{len(undecided):,} undecided, 0 unchecked"), (options, summary)
-    assert len(sections) == sum(map(bool, [unitless, wrong, undecided])), options
-    assert rows(run.stdout, "Wrongly") == unitless, options
+    assert len(sections) == sum(map(bool, [false_or_missing, wrong_numbers, undecided])), options
+    assert rows(run.stdout, "Wrongly") == false_or_missing, options
     ranking = rows(run.stdout, "Wrong,")
-    assert sorted(ranking) == sorted(wrong), options
-    assert [row[0] for row in ranking] == [row[0] for row in sorted(wrong)[::-1]], options
+    assert sorted(ranking) == sorted(wrong_numbers), options
+    assert [row[0] for row in ranking] == [row[0] for row in sorted(wrong_numbers)[::-1]], options
     assert rows(run.stdout, "Undecided") == undecided, options
 
 
