@@ -2,7 +2,6 @@
 part proofs/findings
 
 import ./number { Number, unit }
-import ./sum { Sum }
 import ./trial { Measured, Outcome }
 import ./verdict { Bounds, Miss }
 
@@ -42,13 +41,13 @@ pub fn Findings.total(self) -> Int {
 }
 
 fn Findings.tolerates(self, error: Measured) -> Bool {
-  not error.correct.is_zero() and error.miss.units.compare(Sum.of(Number(@tolerance))) <= 0
+  not error.correct.is_zero() and error.miss.units.is_at_most(@tolerance)
 }
 
 pub fn Findings.record(edit self, input: Number, outcome: Outcome) {
   spec is_tolerated = outcome is :different_number(error)
     and error.correct.value() != 0
-    and error.miss.units.value() <= (old @tolerance) * unit(0)
+    and error.miss.units.count() <= old @tolerance
   claim @total() == (old self).total() + 1
 
   // The outcome is kept with its own input and numbers, and nothing else changes.

@@ -1,15 +1,12 @@
 // The text of the report.
 import printf
 import unicode
-import ./display { Display, round_to_place }
+import ./display { Display }
 import ./findings { Findings }
-import ./sum { Sum }
 import ./trial { Rules }
 
 // A longer cell sticks out of its column, or every other row would be padded to match it.
 const max_column_width = 80
-
-const max_int_digits = 19
 
 // Lists up to `top` errors of each kind, and every case that's undecided or unchecked.
 pub fn render(findings: Findings, rules: Rules, top: Size) -> Text {
@@ -81,7 +78,7 @@ fn ranking_section(findings: Findings, display: Display, top: Size) -> Text {
   }
 
   rows = findings.ranked().first_items(top).map(wrong => row([
-    units_text(wrong.miss.units),
+    "{wrong.miss.units}",
     "{wrong.input}",
     display.spell_answer(wrong.answer),
     display.spell(wrong.correct),
@@ -89,18 +86,6 @@ fn ranking_section(findings: Findings, display: Display, top: Size) -> Text {
 
   title = "Wrong, by units in the last place (the worst {rows.size.with_commas()} of {findings.wrong_numbers.size.with_commas()})"
   section(title, ["units", "input", "shown", "correct"], rows, [:right])
-}
-
-// A wild answer can be off by a number with thousands of digits, which would stretch every row.
-fn units_text(units: Sum) -> Text {
-  number = units.for_rounding(max_int_digits)
-  if number.first_place() < max_int_digits
-      and round_to_place(number, 0, :down).coefficient.to_int() is some(count) {
-    return "{count}"
-  }
-
-  short = Display { digits: 3, rounding: :down }
-  ">={short.spell(number)}"
 }
 
 fn undecided_section(findings: Findings, rules: Rules) -> Text {

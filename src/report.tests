@@ -49,6 +49,15 @@ test "errors are ranked by units and not by size, and every open case is listed"
     """
 }
 
+test "errors of very different sizes are ranked, in whichever order they come" {
+  var findings = Findings()
+  for answer in each("1 1e50 1e900", "1e900 1e50 1").words() {
+    findings.check("1", answer, "0", "0")
+  }
+
+  expect first_column(render(findings, rules, 20), "Wrong") == [">=1.00e902", ">=1.00e52", "100"]
+}
+
 test "units are exact up to the largest Int, and rounded down beyond it" {
   (answer, exact, units) = each(
     ("9223372036854775808", "1", "9223372036854775807"),

@@ -1,6 +1,8 @@
+import big { Integer }
 import ./display { Exponents }
 import ./sum { Sum }
 import ./support { SmallPlace, Spread, domain_of, expect_no_long_number, is_between, parsed }
+import ./units { Units }
 
 fn search_of(from: Str, to: Str, digits: Int, seed: Int = 1) -> Search {
   Search(domain_of(from, to, digits), seed)
@@ -47,7 +49,7 @@ test "every magnitude gets a turn" {
 }
 
 fn off_by(units: Int) -> Miss {
-  Miss { units: Sum.of(Number(units)), drift: Sum.of(Number(units)) }
+  Miss { units: Units(Integer.from_int(units)), drift: Sum.of(Number(units)) }
 }
 
 test "inputs gather near an error" {

@@ -7,6 +7,11 @@ pub type Sum { major: Number, minor: Number }
 // The exact value, in units of the lowest place.
 pub spec fn Sum.value(self) -> Int { @major.value() + @minor.value() }
 
+pub spec fn Sum.has_whole_terms(self) -> Bool { @major.exponent >= 0 and @minor.exponent >= 0 }
+
+// The value as a count of ones, if it has whole terms.
+pub spec fn Sum.ones(self) -> Int { @major.steps_of(0) + @minor.steps_of(0) }
+
 pub fn Sum.new(take a: Number, take b: Number) -> Sum {
   claim result.value() == (old a).value() + (old b).value()
 
@@ -44,15 +49,18 @@ pub fn Sum.compare(self, other: Sum) -> Int {
   sign_of_total(@major, [other.major.neg(), @minor, other.minor.neg()])
 }
 
+// A term that's dwarfed is under a tenth of the lead, so this many can't add up to change its sign.
+const max_dwarfed_terms = 10
+
 // Adds only terms that are close in size, until one outweighs all that are left.
 fn sign_of_total(take lead: Number, take rest: List<Number>) -> Int {
-  require rest.size <= 10
+  require rest.size <= max_dwarfed_terms
 
   spec total = (old lead).value() + (old rest).sum(term => term.value())
   claim (result < 0) == (total < 0) and (result == 0) == (total == 0)
 
   while rest.find_where(term => not lead.dwarfs(term)) is some(at) {
-    invariant rest.size <= 10
+    invariant rest.size <= max_dwarfed_terms
     invariant lead.value() + rest.sum(term => term.value()) == total
 
     if rest[at].dwarfs(lead) {

@@ -1,7 +1,8 @@
 // Whether a calculator's answer is wrong, and by how much.
-import ./display { Display, round_to_place, rounded_steps, rounding_is_unique }
-import ./number { Number, Place, unit }
+import ./display { Display, rounded_steps }
+import ./number { Number, unit }
 import ./sum { Sum }
+import ./units { Units }
 
 // The reference's promise that the true value is from `low` to `high`.
 pub data Bounds { low: Number, high: Number }
@@ -81,13 +82,11 @@ fn read_alike(first: Number?, second: Number?) -> Bool {
 // The size of an error, in units of the correct answer's last displayed place.
 pub data Miss {
   // From what's shown to what should be. It's rounded up, so 9.99 for 10.0 counts as 1.
-  units: Sum,
+  units: Units,
   // From the answer before rounding to the nearer bound. This breaks ties, and shows where a
   // routine's guard digits are wearing thin before any displayed digit is wrong.
   drift: Sum,
 }
-
-pub spec fn Miss.unit_count(self) -> Int { @units.value() / unit(0) }
 
 // Whether this is the size of an answer's error. The numbers count units of the lowest place.
 pub spec fn Miss.measures(
@@ -106,8 +105,7 @@ pub spec fn Miss.measures(
     max(answer - bounds.high.value(), 0)
   }
 
-  @units.value() == @unit_count() * unit(0)
-    and (@unit_count() - 1) * step < error <= @unit_count() * step
+  (@units.count() - 1) * step < error <= @units.count() * step
     and @drift.value() * step == outside * unit(0)
 }
 
@@ -117,16 +115,16 @@ pub fn measure(display: Display, answer: Number, correct: Number, bounds: Bounds
   claim (result is none) == (display.displayed(answer.value()) is none)
   claim if result is some(miss) {
     miss.measures(display, answer.value(), correct.value(), bounds)
-      and miss.unit_count() >= 0
-      and (miss.unit_count() == 0) == (display.displayed(answer.value()) == correct.value())
+      and miss.units.count() >= 0
+      and (miss.units.count() == 0) == (display.displayed(answer.value()) == correct.value())
   }
 
   shown = try display.reading(answer)
   place = display.last_place(correct)
   units = if shown.compare(correct) < 0 {
-    units_between(shown, correct, place)
+    Units.between(shown, correct, place)
   } else {
-    units_between(correct, shown, place)
+    Units.between(correct, shown, place)
   }
 
   // The correct answer is a whole number of units, so only what's shown was rounded.
@@ -136,27 +134,8 @@ pub fn measure(display: Display, answer: Number, correct: Number, bounds: Bounds
     max(shown.value(), correct.value()),
     unit(place),
     rounded_steps(correct.value(), unit(place), display.rounding),
-    units.value(),
-    unit(0),
   )
   Miss { units, drift: distance_outside(answer, bounds).per_unit_of(place) }
-}
-
-// Counts units of `place`, once each end is rounded outward to a whole number of them.
-fn units_between(low: Number, high: Number, place: Place) -> Sum {
-  Sum(whole_units(high, place, :ceiling), whole_units(low, place, :floor).neg())
-}
-
-fn whole_units(number: Number, place: Place, rounding: Round) -> Number {
-  spec steps = rounded_steps(number.value(), unit(place), rounding)
-  claim result.value() == steps * unit(0)
-
-  whole = if number.exponent >= place { number } else { round_to_place(number, place, rounding) }
-  proof if number.exponent >= place {
-    rounding_is_unique(number.steps_of(place), number.value(), unit(place), rounding)
-  }
-
-  whole.per_unit_of(place)
 }
 
 fn distance_outside(answer: Number, bounds: Bounds) -> Sum {
@@ -165,8 +144,8 @@ fn distance_outside(answer: Number, bounds: Bounds) -> Sum {
 }
 
 pub spec fn Miss.exceeds(self, other: Miss) -> Bool {
-  @units.value() > other.units.value()
-    or @units.value() == other.units.value() and @drift.value() > other.drift.value()
+  @units.count() > other.units.count()
+    or @units.count() == other.units.count() and @drift.value() > other.drift.value()
 }
 
 pub fn Miss.is_worse_than(self, other: Miss) -> Bool {
@@ -177,12 +156,10 @@ pub fn Miss.is_worse_than(self, other: Miss) -> Bool {
 }
 
 // If one end is a whole number of steps, rounding both outward rounds their distance up.
-proof fn rounds_distance_up(low: Int, high: Int, step: Int, whole: Int, scaled: Int, scale: Int) {
-  require low <= high, step > 0, scale > 0, low == whole * step or high == whole * step
-  require scaled
-    == rounded_steps(high, step, :ceiling) * scale - rounded_steps(low, step, :floor) * scale
+proof fn rounds_distance_up(low: Int, high: Int, step: Int, whole: Int) {
+  require low <= high, step > 0, low == whole * step or high == whole * step
 
-  spec count = scaled / scale
-  claim scaled == count * scale and (count - 1) * step < high - low <= count * step
+  spec count = rounded_steps(high, step, :ceiling) - rounded_steps(low, step, :floor)
+  claim (count - 1) * step < high - low <= count * step
   claim count >= 0 and (count == 0) == (low == high)
 }

@@ -9,9 +9,7 @@ fn miss_of(answer: Str, exact: Str) -> Miss {
     else panic("nothing overflows")
 }
 
-fn units_of(answer: Str, exact: Str) -> Text {
-  "{round_to_place(miss_of(answer, exact).units.for_rounding(100), 0, :down)}"
-}
+fn units_of(answer: Str, exact: Str) -> Text { "{miss_of(answer, exact).units}" }
 
 test "bounds that round alike settle a case" {
   bounds = between("1.4141", "1.4143")
@@ -38,7 +36,10 @@ test "errors are counted in the correct answer's last place" {
   expect units_of("9.97", "10") == "1"
   expect units_of("1e-13", "0") == "1"
   expect units_of("0", "1.23e-200") == "123"
-  expect units_of("1e20", "1") == "9999999999999999999900"
+
+  // This count is too long to be printed in full.
+  expect miss_of("1e20", "1").units.compare(Units(parsed("9999999999999999999900").coefficient))
+    == 0
 }
 
 test "of two equal errors, the one further from the true value is worse" {
