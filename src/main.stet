@@ -177,7 +177,7 @@ fn hunt_and_report(options: Options, edit hunt: Hunt) -> u8 {
 
   unfinished = hunt.close(pool)
   if failure is none or hunt.findings.total() > 0 {
-    text = report.render(hunt.findings, options.rules(), options.top) + report.ending(unfinished)
+    text = report.render(hunt.findings, options.rules(), options.top, unfinished)
     tasks.uncanceled(forever, () => io.write_stdout(text)) catch e {
       return complain("the report was lost: {e}")
     }

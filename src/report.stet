@@ -2,25 +2,22 @@
 import printf
 import unicode
 import ./display { Display }
-import ./findings { Findings }
+import ./findings { Findings, Replies, Unchecked, WrongNumber }
 import ./trial { Rules }
 
 // A longer cell sticks out of its column, or every other row would be padded to match it.
 const max_column_width = 80
 
 // Lists up to `top` errors of each kind, and every case that's undecided or unchecked.
-pub fn render(findings: Findings, rules: Rules, top: Size) -> Text {
+// `unfinished` is how many inputs were still under way when the run stopped.
+pub fn render(findings: Findings, rules: Rules, top: Size, unfinished: Int = 0) -> Text {
   summary(findings)
     + failures_line(findings.failures)
     + false_or_missing_section(findings, rules.display, top)
     + ranking_section(findings, rules.display, top)
     + undecided_section(findings, rules)
     + unchecked_section(findings)
-}
-
-pub fn ending(unfinished: Int) -> Text {
-  if unfinished == 0 { return "" }
-  "\nStopped early, with {unfinished.with_noun("more input", "more inputs")} under way.\n"
+    + stopped_line(unfinished)
 }
 
 fn summary(findings: Findings) -> Text {
@@ -45,6 +42,11 @@ fn failures_line(failures: Size) -> Text {
   "The calculator also failed {failures.with_noun("time")}, and was replaced.\n"
 }
 
+fn stopped_line(unfinished: Int) -> Text {
+  if unfinished == 0 { return "" }
+  "\nStopped early, with {unfinished.with_noun("more input", "more inputs")} under way.\n"
+}
+
 fn false_or_missing_section(findings: Findings, display: Display, top: Size) -> Text {
   // The rows are the first that were found, in that order.
   claim any section(_, _, rows, _) returned text {
@@ -55,14 +57,15 @@ fn false_or_missing_section(findings: Findings, display: Display, top: Size) -> 
       }
   }
 
-  rows = findings.false_or_missing_errors.first_items(top).map(wrong => row([
-    "{wrong.input}",
-    display.spell_answer(wrong.answer),
-    display.spell(wrong.bounds.low),
-  ]))
-
-  title = "Wrongly refused or answered (the first {rows.size.with_commas()} of {findings.false_or_missing_errors.size.with_commas()})"
+  rows = findings.false_or_missing_errors.first_items(top)
+    .map(wrong => false_or_missing_row(wrong, display))
+  total = findings.false_or_missing_errors.size.with_commas()
+  title = "Wrongly refused or answered (the first {rows.size.with_commas()} of {total})"
   section(title, ["input", "shown", "correct"], rows, [])
+}
+
+fn false_or_missing_row(wrong: Replies, display: Display) -> List<Text> {
+  ["{wrong.input}", display.spell_answer(wrong.answer), display.spell(wrong.bounds.low)]
 }
 
 fn ranking_section(findings: Findings, display: Display, top: Size) -> Text {
@@ -77,15 +80,19 @@ fn ranking_section(findings: Findings, display: Display, top: Size) -> Text {
       }
   }
 
-  rows = findings.ranked().first_items(top).map(wrong => row([
+  rows = findings.ranked().first_items(top).map(wrong => ranking_row(wrong, display))
+  total = findings.wrong_numbers.size.with_commas()
+  title = "Wrong, by units in the last place (the worst {rows.size.with_commas()} of {total})"
+  section(title, ["units", "input", "shown", "correct"], rows, [:right])
+}
+
+fn ranking_row(wrong: WrongNumber, display: Display) -> List<Text> {
+  [
     "{wrong.miss.units}",
     "{wrong.input}",
     display.spell_answer(wrong.answer),
     display.spell(wrong.correct),
-  ]))
-
-  title = "Wrong, by units in the last place (the worst {rows.size.with_commas()} of {findings.wrong_numbers.size.with_commas()})"
-  section(title, ["units", "input", "shown", "correct"], rows, [:right])
+  ]
 }
 
 fn undecided_section(findings: Findings, rules: Rules) -> Text {
@@ -96,15 +103,18 @@ fn undecided_section(findings: Findings, rules: Rules) -> Text {
       and every at, cells in rows { cells.first() == "{findings.undecided[at].input}" }
   }
 
-  rows = findings.undecided.map(undecided => row([
-    "{undecided.input}",
-    rules.display.spell_answer(undecided.answer),
-    rules.display.spell(undecided.bounds.low),
-    rules.display.spell(undecided.bounds.high),
-  ]))
-
+  rows = findings.undecided.map(undecided => undecided_row(undecided, rules.display))
   title = "Undecided at {rules.max_precision.with_noun("digit", "digits")}"
   section(title, ["input", "shown", "low rounds to", "high rounds to"], rows, [])
+}
+
+fn undecided_row(undecided: Replies, display: Display) -> List<Text> {
+  [
+    "{undecided.input}",
+    display.spell_answer(undecided.answer),
+    display.spell(undecided.bounds.low),
+    display.spell(undecided.bounds.high),
+  ]
 }
 
 fn unchecked_section(findings: Findings) -> Text {
@@ -114,11 +124,11 @@ fn unchecked_section(findings: Findings) -> Text {
       and every at, cells in rows { cells.first() == "{findings.unchecked[at].input}" }
   }
 
-  rows = findings.unchecked.map(unchecked => row(["{unchecked.input}", unchecked.reason]))
+  rows = findings.unchecked.map(unchecked => unchecked_row(unchecked))
   section("Unchecked", ["input", "reason"], rows, [])
 }
 
-fn row(take cells: List<Text>) -> List<Text> { cells }
+fn unchecked_row(unchecked: Unchecked) -> List<Text> { ["{unchecked.input}", unchecked.reason] }
 
 fn section(
   title: Str,
