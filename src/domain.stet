@@ -1,13 +1,12 @@
 // The inputs that may be generated: the numbers in a range that can be keyed in.
-import big { Integer }
-import random { Rng }
 import ./display { Digits, Display, Exponents }
-import ./number {
-  Number, Place, digit_count, lowest_place, max_written_exponent, place_ratio, unit,
-}
-import ./sum { Sum }
+import ./number { Number, Place, digit_count, lowest_place, max_written_exponent, unit }
 
-pub type Domain { pub readonly low: Number, pub readonly high: Number, keypad: Display }
+pub type Domain {
+  pub readonly low: Number,
+  pub readonly high: Number,
+  pub readonly keypad: Display,
+}
   claim @has(@low)
 
 pub spec fn Domain.digits(self) -> Int { @keypad.digits }
@@ -59,7 +58,7 @@ proof fn whole_steps_apart(fewer: Int, more: Int, step: Int) {
 }
 
 // Returns none if no number from `from` to `to` fits those digits and exponents.
-pub fn Domain.between(
+pub fn Domain.of_range(
   from: Number,
   to: Number,
   digits: Digits,
@@ -158,6 +157,13 @@ pub fn Domain.admit(self, number: Number) -> Number? {
   if @spans(input) and @keypad.exponents.fit(input) is :zero | :within { input } else { none }
 }
 
+// Like `admit`, but moves up or down to the nearest number that can be keyed in.
+pub fn Domain.admit_toward(self, number: Number, direction: Round) -> Number? {
+  require direction is :ceiling | :floor
+
+  @admit(try key_toward(@keypad, number, direction))
+}
+
 pub fn Domain.spans(self, number: Number) -> Bool {
   @low.compare(number) <= 0 and number.compare(@high) <= 0
 }
@@ -190,7 +196,7 @@ pub fn Domain.after(self, input: Number) -> Number? {
     }
   }
 
-  @admit(try key_toward(@keypad, input.add(Number(1, @step_place(input))), :ceiling))
+  @admit_toward(input.add(Number(1, @step_place(input))), :ceiling)
 }
 
 // No other input is nearer to this one than a 1 in this place. It's one below the input's last,
@@ -202,75 +208,4 @@ fn Domain.step_place(self, input: Number) -> Place {
 // Whether these are both inputs, with no other between them.
 pub fn Domain.are_neighbors(self, low: Number, high: Number) -> Bool {
   @find(low) is some(input) and @after(input) is some(next) and next.compare(high) == 0
-}
-
-// Picks an input at random, or returns none if the pick was out of range.
-pub fn Domain.anywhere(self, edit rng: Rng) -> Number? {
-  @admit(@random_number(@low, @high, edit rng))
-}
-
-// Picks an input from `low` to `high`, or next to one of those if it can't be keyed in. Returns
-// none if the pick missed.
-pub fn Domain.around(self, low: Number, high: Number, edit rng: Rng) -> Number? {
-  number = @random_number(low, high, edit rng)
-  if number.compare(low) < 0 or number.compare(high) > 0 { return none }
-  @admit(try key_toward(@keypad, number, if rng.below(2) == 0 { :floor } else { :ceiling }))
-}
-
-// Picks an input near this one. The step may begin in any of its places, so that a search can both
-// climb a broad slope and comb through the closest neighbors. It goes on to the last place, or a
-// long search would run out of steps.
-pub fn Domain.near(self, input: Number, edit rng: Rng) -> Number? {
-  finest = if input.is_zero() { @smallest_place() } else { @keypad.last_place(input) }
-  sign = if rng.below(2) == 0 { -1 } else { 1 }
-  first_digit = rng.between(1, 9)
-  more_digits = rng.below(@keypad.digits)
-  step = random_digits(edit rng, first_digit, more_digits).mul_int(sign)
-  @admit(Sum(input, Number { coefficient: step, exponent: finest }).for_rounding(@keypad.digits))
-}
-
-// The place of the smallest nonzero number that can be keyed in.
-fn Domain.smallest_place(self) -> Int {
-  max(@keypad.finest_place, @keypad.exponents.min else lowest_place)
-}
-
-fn Domain.random_number(self, low: Number, high: Number, edit rng: Rng) -> Number {
-  if rng.below(2) == 0 {
-    @by_value(low, high, edit rng)
-  } else {
-    @by_magnitude(low, high, edit rng)
-  }
-}
-
-// A weighted mean of the ends. Their difference could have 200,000 digits.
-fn Domain.by_value(self, low: Number, high: Number, edit rng: Rng) -> Number {
-  digits = @keypad.digits + 2
-  high_weight = random_digits(edit rng, 0, digits)
-  low_weight = place_ratio(digits, 0).sub(high_weight)
-  Sum(
-    Number { coefficient: low.coefficient.mul(low_weight), exponent: low.exponent - digits },
-    Number { coefficient: high.coefficient.mul(high_weight), exponent: high.exponent - digits },
-  ).for_rounding(@keypad.digits)
-}
-
-// Gives each power of ten the same chance, since `by_value` nearly always picks from the largest.
-fn Domain.by_magnitude(self, low: Number, high: Number, edit rng: Rng) -> Number {
-  takes_low = high.is_zero() or not low.is_zero() and rng.below(2) == 0
-  (end, other) = if takes_low { (low, high) } else { (high, low) }
-  sign = end.coefficient.sign()
-  far = end.first_place()
-  near = if other.coefficient.sign() == sign { other.first_place() } else { @smallest_place() }
-  first_place = rng.between(min(near, far), max(near, far))
-  first_digit = rng.between(1, 9)
-  Number {
-    coefficient: random_digits(edit rng, first_digit, @keypad.digits - 1).mul_int(sign),
-    exponent: first_place - (@keypad.digits - 1),
-  }
-}
-
-// The digit `first`, followed by `count` random digits.
-fn random_digits(edit rng: Rng, first: Int, count: Int) -> Integer {
-  var number = Integer.from_int(first)
-  for _ in 0..count { number = number.mul_int(10).add_int(rng.below(10)) }
-  number
 }

@@ -5,6 +5,7 @@ import random { Rng }
 import ./display { Display }
 import ./domain { Domain }
 import ./number { Number }
+import ./pick
 import ./verdict { Bounds }
 
 // Only the first crossing is needed, unless the reference can't settle it, as at a pole.
@@ -90,11 +91,11 @@ fn Crossing.has(self, input: Number) -> Bool { @span.overlaps(Span.at(input)) }
 
 // What's beside an unclear part gets as many picks as that part does, however much narrower it is.
 fn Crossing.pick(self, domain: Domain, edit rng: Rng) -> Number? {
-  unclear = @unclear else return domain.around(@span.low, @span.high, edit rng)
+  unclear = @unclear else return pick.between(domain, @span.low, @span.high, edit rng)
   match rng.below(3) {
-    0 => domain.around(@span.low, unclear.low, edit rng)
-    1 => domain.around(unclear.low, unclear.high, edit rng)
-    else => domain.around(unclear.high, @span.high, edit rng)
+    0 => pick.between(domain, @span.low, unclear.low, edit rng)
+    1 => pick.between(domain, unclear.low, unclear.high, edit rng)
+    else => pick.between(domain, unclear.high, @span.high, edit rng)
   }
 }
 

@@ -122,7 +122,7 @@ fn Options.search(self) -> Search? {
   }
 
   (from, to) = (try @from, try @to)
-  domain = Domain.between(number_of(from), number_of(to), @digits, @exponents()) else {
+  domain = Domain.of_range(number_of(from), number_of(to), @digits, @exponents()) else {
     within = if @exponents().is_open() { "" } else { " within the display's exponents" }
     fail Refusal { message: "there's no {@digits}-digit number from {from} up to {to}{within}" }
   }

@@ -5,6 +5,7 @@ import ./display { Display }
 import ./domain { Domain }
 import ./edge { Edge }
 import ./number { Number }
+import ./pick
 import ./verdict { Bounds, Miss }
 
 // After this many random picks that are used or out of range, the domain is probably nearly spent.
@@ -150,10 +151,10 @@ fn Search.pick_at_edge(edit self) -> Number? {
 fn Search.pick(edit self) -> Number? {
   claim if result is some(picked) { @domain.has(picked) }
 
-  if @leads.is_empty() or @rng.below(2) == 0 { return @domain.anywhere(edit @rng) }
+  if @leads.is_empty() or @rng.below(2) == 0 { return pick.anywhere(@domain, edit @rng) }
 
   // The lower of two draws favors the worst leads.
   first_draw = @rng.below(@leads.size)
   rank = min(first_draw, @rng.below(@leads.size))
-  @domain.near(@leads[rank].input, edit @rng)
+  pick.near(@domain, @leads[rank].input, edit @rng)
 }

@@ -1,7 +1,7 @@
 import big { Integer }
 import ./display { Exponents }
 import ./sum { Sum }
-import ./support { SmallPlace, Spread, domain_of, expect_no_long_number, is_between, parsed }
+import ./support { SmallPlace, domain_of, is_between }
 import ./units { Units }
 
 fn search_of(from: Str, to: Str, digits: Int, seed: Int = 1) -> Search {
@@ -31,11 +31,6 @@ test "a small range is tried in full, and then the search ends" {
   )
   var search = search_of(from, to, 2)
   expect search.first_inputs(1000).size == count
-}
-
-test "a range may hold no input at all" {
-  expect Domain.between(parsed("1.01"), parsed("1.09"), 2) is none
-  expect Domain.between(parsed("2"), parsed("1"), 2) is none
 }
 
 test "even the smallest inputs can be read back" {
@@ -100,7 +95,7 @@ test "inputs are in range, fit the digits and never repeat" (
 ) {
   var from = Number(a.0, a.1), to = Number(b.0, b.1)
   if from.compare(to) > 0 { swap(edit from, edit to) }
-  domain = Domain.between(from, to, digits) else return
+  domain = Domain.of_range(from, to, digits) else return
   var search = Search(domain, seed)
   var inputs = search.first_inputs(10)
   for index, input in inputs { search.learn(input, off_by(index)) }
@@ -110,12 +105,6 @@ test "inputs are in range, fit the digits and never repeat" (
     expect input.coefficient.magnitude.decimal().size <= digits
     expect inputs[..index].all(earlier => earlier.compare(input) != 0)
   }
-}
-
-test "digits go twice the display's length below the ones, or below a smaller end" {
-  (from, to, least) =
-    each(("-500", "900", "0.0001"), ("0", "900", "0.0001"), ("-9", "0.01", "0.000001"))
-  expect domain_of(from, to, 2).after(Number(0)) == parsed(least)
 }
 
 type LowExponent = Int where -20 <= it <= 0
@@ -137,37 +126,12 @@ test "a search gives all that can be keyed in, and nothing else" (
   }
 
   keys.retain(key => from.compare(key) <= 0 and key.compare(to) <= 0)
-  domain = Domain.between(from, to, 1, Exponents { min: least, max: most })
+  domain = Domain.of_range(from, to, 1, Exponents { min: least, max: most })
   expect (domain is none) == keys.is_empty()
 
   var search = Search(domain else return, seed)
   inputs = search.first_inputs(1000)
   expect inputs.size == keys.size and Set.of(inputs) == Set.of(keys)
-}
-
-test "with a smallest exponent, the smallest inputs have all their digits down to 1e-99999" {
-  (least, second) = each((-99, "1.000000001e-99"), (-99_997, "1.01e-99997"), (-99_999, "2e-99999"))
-  domain = domain_of("-1", "1", 10, Exponents { min: least })
-  first = domain.after(Number(0)) else panic("the range goes on")
-  expect first.compare(Number(1, least)) == 0
-  expect domain.after(first) == parsed(second)
-}
-
-test "a range's ends move in to what can be keyed in" {
-  (from, to, ends) = each(
-    ("-1e50", "1e50", "-9.99e9 9.99e9"),
-    ("1e-50", "9.999e9", "1.00e-9 9.99e9"),
-    ("-1", "-1e-50", "-1.00 -1.00e-9"),
-    ("-1e-50", "1e-50", "0.00 0.00"),
-  )
-  domain = domain_of(from, to, 3, Exponents { min: -9, max: 9 })
-  expect "{domain.low} {domain.high}" == ends
-}
-
-test "picks near zero aren't too small to key in" {
-  domain = domain_of("-1000", "1000", 10, Exponents { min: -9, max: 9 })
-  var rng = random.new(1)
-  for _ in 0..100 { expect domain.near(Number(0), edit rng) is not none }
 }
 
 // A blind search would put about 2 of the last 1,000 there.
@@ -202,26 +166,4 @@ test "steering lasts, wherever the weak spot is" (
   }
 
   expect late_hits > 60
-}
-
-test "the cost of choosing an input doesn't grow with the exponents" (
-  a: Spread,
-  b: Spread,
-  lead: Spread,
-  exponents: Exponents,
-  seed: Int,
-) {
-  expect_no_long_number(() => {
-    var from = a.number(), to = b.number(), rng = random.new(seed)
-    if from.compare(to) > 0 { swap(edit from, edit to) }
-    domain = Domain.between(from, to, 10, exponents) else return
-    picks = [
-      domain.anywhere(edit rng),
-      domain.around(from, to, edit rng),
-      domain.near(lead.number(), edit rng),
-      domain.after(domain.low),
-    ]
-    expect picks.all(pick => domain.spans(pick else domain.low))
-    expect domain.after(domain.high) is none
-  })
 }

@@ -19,7 +19,7 @@ pub fn domain_of(
   digits: Digits,
   exponents: Exponents = Exponents {},
 ) -> Domain {
-  Domain.between(parsed(from), parsed(to), digits, exponents)
+  Domain.of_range(parsed(from), parsed(to), digits, exponents)
     else panic("a test's range has no input")
 }
 
