@@ -1,4 +1,6 @@
 // The inputs that may be generated: the numbers in a range that can be keyed in.
+part proofs/domain
+
 import ./display { Digits, Display, Exponents }
 import ./number { Number, Place, digit_count, lowest_place, max_written_exponent, unit }
 
@@ -16,45 +18,6 @@ pub spec fn Domain.exponents(self) -> Exponents { @keypad.exponents }
 // Whether the number is in range, and can be keyed in.
 pub spec fn Domain.has(self, input: Number) -> Bool {
   @low.value() <= input.value() <= @high.value() and @keypad.holds(input)
-}
-
-pub proof fn Domain.inputs_fit(self, input: Number) {
-  require @has(input)
-  claim digit_count(input.coefficient.value()) <= @digits()
-  claim if @exponents().min is some(least) {
-    input.value() == 0 or input.value().abs() >= unit(least)
-  }
-
-  claim if @exponents().max is some(most) { input.value().abs() < unit(most + 1) }
-
-  number.zeros_add_digits(input.coefficient.value(), input.exponent - lowest_place)
-}
-
-pub proof fn Domain.has_one_spelling(self, a: Number, b: Number) {
-  claim if @has(a) and @has(b) and a.value() == b.value() { a == b }
-
-  a.coefficient.equals_by_value(b.coefficient)
-}
-
-proof fn Domain.has_no_finer_step(self, below: Number, above: Number) {
-  require @has(below), @has(above), below.value() < above.value()
-  claim below.value() + unit(@step_place(below)) <= above.value()
-
-  place = @step_place(below)
-  if place <= above.exponent {
-    whole_steps_apart(below.steps_of(place), above.steps_of(place), unit(place))
-  } else {
-    // Then `below` has all of its digits, and is over ten times as far from zero as `above` is.
-    fence = place + @digits() - 1
-    display.digits_limit_size(below.value(), fence + 1 - lowest_place)
-    display.digits_limit_size(above.value(), fence - lowest_place)
-    display.units_grow(place, fence)
-  }
-}
-
-proof fn whole_steps_apart(fewer: Int, more: Int, step: Int) {
-  require step > 0, fewer * step < more * step
-  claim fewer * step + step <= more * step
 }
 
 // Returns none if no number from `from` to `to` fits those digits and exponents.
@@ -95,7 +58,7 @@ pub fn Domain.of_range(
   if low.compare(high) <= 0 { Domain { low, high, keypad } } else { none }
 }
 
-// Without a finest place, there would be no end of ever smaller inputs next to zero.
+// The display that holds just the numbers that may be generated, if they're in range.
 fn keypad_for(from: Number, to: Number, digits: Digits, exponents: Exponents) -> Display {
   claim every input: Number {
     if exponents.min is not none
@@ -108,9 +71,22 @@ fn keypad_for(from: Number, to: Number, digits: Digits, exponents: Exponents) ->
     }
   }
 
-  var finest = min(0, min(from.first_place(), to.first_place())) - 2 * digits
-  if exponents.min is some(min_exponent) { finest = min(finest, min_exponent - digits + 1) }
+  cutoff = cutoff_place(from, to, digits)
+  finest = match exponents.min {
+    none => cutoff
+    // The smallest inputs get all of their digits. A lower cutoff adds no input, but it decides
+    // how a pick that's too small is rounded, and so which inputs a seed gives.
+    some(min_exponent) => min(min_exponent - digits + 1, cutoff)
+  }
+
+  // Either way, every input has to be a number that can be written and read back.
   Display { digits, finest_place: max(finest, -max_written_exponent), exponents }
+}
+
+// Without a cutoff or a smallest exponent, there would be no end of ever smaller inputs next to
+// zero. It's twice the digits below the ones, or below the first digit of an end that's smaller.
+fn cutoff_place(from: Number, to: Number, digits: Digits) -> Int {
+  min(0, min(from.first_place(), to.first_place())) - 2 * digits
 }
 
 // The nearest number that can be keyed in, from this one up or from this one down.
