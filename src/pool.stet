@@ -5,13 +5,10 @@ import io
 import tasks
 import ./conversation { Conversation, Job, Paired, Query }
 import ./protocol { Request, Role }
+import ./wait_clock { WaitClock }
 
 // How long a helper gets to exit by itself once its input is closed, or after SIGTERM.
 const grace = 1s
-
-// Waiting is done in short slices, so that a pause of this program shows as one that overran.
-const shortest_slice = 1ms
-const longest_slice = 20ms
 
 pub type Words = List<Text> where it.size > 0
 
@@ -27,7 +24,7 @@ pub data CannotStart { role: Role, reason: Text }
 type Worker {
   role: Role,
   conversation: Conversation,
-  deadline: Duration = 0s,       // The open question is overdue once `time_waited` reaches this.
+  deadline: Duration = 0s,       // The open question is overdue once the clock reaches this.
   replaces_failed: Int? = none,  // the key of the copy that failed on this one's first question
 }
 
@@ -37,6 +34,7 @@ data Retry { query: Query, failed: Int? }
 
 pub type Pool {
   helpers: Helpers,
+  clock: WaitClock,
   processes: Children<Int>,
   workers: Map<Int, Worker> = Map(),  // These have the same keys as the processes.
   queues: Map<Role, Deque<Query>> = Map(),
@@ -48,10 +46,8 @@ pub type Pool {
   // Tags are unique in the whole run, so even if a helper relays to a device that outlives it, a
   // late reply can't pass for the answer to a later question.
   last_tag: Int = 0,
-  // Time limits count only this, since nothing is written or read while the program is busy or
-  // suspended.
-  time_waited: Duration = 0s,
 }
+  claim @clock.timeout == @helpers.timeout
   claim every key, _ in @workers { key <= @last_key }
   // A question goes only to the kind of helper that it's for.
   claim every role, queue in @queues {
@@ -68,7 +64,11 @@ pub type Pool {
 pub fn Pool.new(take helpers: Helpers) -> Pool {
   claim every query: Query { result.owed(query) == 0 }
 
-  Pool { helpers, processes: Children<Int>.new(max_queued_bytes: 1 << 20) }
+  Pool {
+    clock: WaitClock(helpers.timeout),
+    helpers,
+    processes: Children<Int>.new(max_queued_bytes: 1 << 20),
+  }
 }
 
 // How many replies to this query are still to come: it may be in a queue, or with a worker.
@@ -109,12 +109,13 @@ pub fn Pool.wait(edit self) -> List<Paired> {
   // No question is left open past its deadline.
   claim if succeeds {
     every _, worker in @workers {
-      if worker.conversation.awaits_reply() { @time_waited < worker.deadline }
+      if worker.conversation.awaits_reply() { @clock.now < worker.deadline }
     }
   }
 
-  // Whatever the clock does, a call uses up at most 40ms of a helper's time.
-  claim @time_waited <= old @time_waited + 40ms
+  // However long the program is suspended, a call uses up at most 40ms of a helper's time, as
+  // README.md promises. That's two of the clock's longest slices.
+  claim @clock.now <= old @clock.now + 40ms
 
   // Starting a process can fail, so that's all done before any reply is taken.
   @hand_out_retries()
@@ -154,35 +155,28 @@ pub fn Pool.finish(edit self) {
   @processes.stop_all()
 }
 
-// While a question is open, waits no longer than a slice, or than the next deadline.
 fn Pool.wait_for_events(edit self) {
-  claim @time_waited <= old @time_waited + 2 * longest_slice
-
-  var patience = forever
-  for _, worker in @workers {
-    if worker.conversation.awaits_reply() {
-      patience = min(patience, min(@slice(), worker.deadline - @time_waited))
+  // It never plans to wait past any open question's deadline.
+  claim before WaitClock.run_during(_, deadline, _) {
+    every _, worker in old @workers {
+      if worker.conversation.awaits_reply() { deadline is some(due) and due <= worker.deadline }
     }
   }
 
-  @wait_up_to(patience)
+  @clock.run_during(@nearest_deadline(), () => @processes.wait())
 }
 
-fn Pool.wait_up_to(edit self, patience: Duration) {
-  proved require every _, worker in @workers {
-    if worker.conversation.awaits_reply() { patience <= worker.deadline - @time_waited }
+// Returns none if no question is open.
+fn Pool.nearest_deadline(self) -> Duration? {
+  var nearest: Duration? = none
+  for _, worker in @workers {
+    if worker.conversation.awaits_reply() {
+      nearest = min(worker.deadline, nearest else worker.deadline)
+    }
   }
 
-  began = Clock.monotonic()
-  tasks.limit_waits(patience, () => @processes.wait())
-  elapsed = Clock.monotonic() - began
-
-  // If it overran, the program was suspended, perhaps before it wrote the questions. A little still
-  // counts, so that a hang times out even on a machine that's always late.
-  @time_waited += if elapsed <= 2 * @slice() { elapsed } else { shortest_slice }
+  nearest
 }
-
-fn Pool.slice(self) -> Duration { (@helpers.timeout / 10).clamp(shortest_slice, longest_slice) }
 
 fn Pool.hand_out_retries(edit self) {
   claim every query: Query { @owed(query) == (old self).owed(query) }
@@ -273,7 +267,7 @@ fn Pool.send(edit self, key: Int, query: Query) {
     and any Children<Int>.send(_, to, sent) returned _ { to == key and sent == job.request.line() }
 
   // It gets the whole time limit, and no other question's deadline moves.
-  claim @workers.get(key) is some(asked) and asked.deadline == @time_waited + @helpers.timeout
+  claim @workers.get(key) is some(asked) and asked.deadline == @clock.now + @helpers.timeout
   claim every other, worker in old @workers {
     other == key or @workers.get(other)?.deadline == worker.deadline
   }
@@ -282,7 +276,7 @@ fn Pool.send(edit self, key: Int, query: Query) {
   edit worker = @workers.get(key) else panic("the caller found this worker")
   request = Request { tag: @last_tag, question: query.question }
   line = worker.conversation.ask(Job { trial: query.trial, request })
-  worker.deadline = @time_waited + @helpers.timeout
+  worker.deadline = @clock.new_deadline()
 
   // A process that doesn't take the line will exit or time out, and `on_exit` deals with both.
   _ = @processes.send(key, line)
@@ -322,7 +316,7 @@ fn Pool.dismiss_overdue(edit self) {
   claim every key, earlier in old @workers {
     @workers.get(key) is some(later)
       and later.conversation.awaits_reply()
-        == (earlier.conversation.awaits_reply() and @time_waited < earlier.deadline)
+        == (earlier.conversation.awaits_reply() and @clock.now < earlier.deadline)
   }
 
   keys = @workers.keys()
@@ -333,11 +327,11 @@ fn Pool.dismiss_overdue(edit self) {
         and later.deadline == earlier.deadline
         and later.conversation.awaits_reply()
           == (earlier.conversation.awaits_reply()
-            and (@time_waited < earlier.deadline or not keys[..at].has(other)))
+            and (@clock.now < earlier.deadline or not keys[..at].has(other)))
     }
 
     edit worker = @workers.get(key) else panic("a worker is kept until its process exits")
-    if worker.conversation.awaits_reply() and worker.deadline <= @time_waited {
+    if worker.conversation.awaits_reply() and @clock.has_reached(worker.deadline) {
       worker.conversation.give_up("didn't reply within {@helpers.timeout}")
       @dismiss(key)
     }
