@@ -87,7 +87,7 @@ fn is_interrupted() -> Bool { tasks.is_canceled() }
 // Records the calculator's failures, and the trials that finished behind a slow one. Returns how
 // many trials never finished.
 pub fn Hunt.close(edit self, pool: Pool) -> Int {
-  claim @findings.failures == old @findings.failures + pool.failed_calculators.size
+  claim @findings.failures == old @findings.failures + pool.failures.counted.size
   claim result == (old self).under_way()
   claim @findings.total() + result == (old @findings).total() + old @window.size
   claim before Findings.record(_, input, outcome) {
@@ -107,7 +107,7 @@ pub fn Hunt.close(edit self, pool: Pool) -> Int {
     }
   }
 
-  @findings.record_failures(pool.failed_calculators.size)
+  @findings.record_failures(pool.failures.counted.size)
   unfinished
 }
 

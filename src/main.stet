@@ -152,7 +152,7 @@ fn hunt_and_report(options: Options, edit hunt: Hunt) -> u8 {
 
   // The report has the pool's last count of failures.
   claim any Pool.finish(finished) returned _ {
-    hunt.findings.failures == finished.failed_calculators.size
+    hunt.findings.failures == finished.failures.counted.size
   }
 
   // A run passes only if something was right or tolerated, no failure was counted, and nothing was

@@ -4,6 +4,7 @@ import exec
 import io
 import tasks
 import ./conversation { Conversation, Job, Paired, Query }
+import ./failures { Failures, Loss }
 import ./protocol { Request, Role }
 import ./wait_clock { WaitClock }
 
@@ -24,13 +25,8 @@ pub data CannotStart { role: Role, reason: Text }
 type Worker {
   role: Role,
   conversation: Conversation,
-  deadline: Duration = 0s,       // The open question is overdue once the clock reaches this.
-  replaces_failed: Int? = none,  // the key of the copy that failed on this one's first question
+  deadline: Duration = 0s,  // The open question is overdue once the clock reaches this.
 }
-
-// A question that's waiting for a fresh process of its own. `failed` is the key of the copy that
-// had it, unless that one merely quit.
-data Retry { query: Query, failed: Int? }
 
 pub type Pool {
   helpers: Helpers,
@@ -38,10 +34,8 @@ pub type Pool {
   processes: Children<Int>,
   workers: Map<Int, Worker> = Map(),  // These have the same keys as the processes.
   queues: Map<Role, Deque<Query>> = Map(),
-  retries: Deque<Retry> = Deque(),
-  // The keys of the calculator's copies that failed without leaving an input unchecked. A copy's
-  // first failure is its last, so none can be counted twice.
-  pub readonly failed_calculators: Set<Int> = Set(),
+  retries: Deque<Query> = Deque(),  // Each is waiting for a fresh process of its own.
+  pub readonly failures: Failures = Failures(),
   last_key: Int = 0,
   // Tags are unique in the whole run, so even if a helper relays to a device that outlives it, a
   // late reply can't pass for the answer to a later question.
@@ -58,7 +52,7 @@ pub type Pool {
   }
   claim every method { @last_tag >= old @last_tag }
   claim every method {
-    every key in old @failed_calculators { @failed_calculators.has(key) }
+    every key in old @failures.counted { @failures.counted.has(key) }
   }
 
 pub fn Pool.new(take helpers: Helpers) -> Pool {
@@ -74,7 +68,7 @@ pub fn Pool.new(take helpers: Helpers) -> Pool {
 // How many replies to this query are still to come: it may be in a queue, or with a worker.
 pub spec fn Pool.owed(self, query: Query) -> Int {
   @queues.values().sum(queue => queue.items().count(queued => queued == query))
-    + @retries.items().count(retry => retry.query == query)
+    + @retries.items().count(retry => retry == query)
     + @workers.entry_list()
       .count(entry => entry.value.conversation.job is some(job) and job.is_for(query))
 }
@@ -140,7 +134,7 @@ pub fn Pool.wait(edit self) -> List<Paired> {
 
 // Closes the helpers' input, and stops any that don't take the hint.
 pub fn Pool.finish(edit self) {
-  claim identical(@failed_calculators, old @failed_calculators)
+  claim identical(@failures.counted, old @failures.counted)
 
   for key, _ in @workers {
     @processes.close(key)
@@ -182,9 +176,9 @@ fn Pool.hand_out_retries(edit self) {
   claim every query: Query { @owed(query) == (old self).owed(query) }
 
   while not @retries.is_empty() {
-    fresh = @start(@retries[0].query.question.role(), replaces_failed: @retries[0].failed)
-    retry = @retries.pop_front() else panic("it has one")
-    @send(fresh, retry.query)
+    fresh = @start(@retries[0].question.role())
+    query = @retries.pop_front() else panic("it has one")
+    @send(fresh, query)
   }
 }
 
@@ -218,7 +212,7 @@ fn Pool.ready_worker(edit self, role: Role) -> Int? {
   }
 }
 
-fn Pool.start(edit self, role: Role, replaces_failed: Int? = none) -> Int {
+fn Pool.start(edit self, role: Role) -> Int {
   claim every query: Query { @owed(query) == (old self).owed(query) }
 
   words = match role {
@@ -251,7 +245,7 @@ fn Pool.start(edit self, role: Role, replaces_failed: Int? = none) -> Int {
     panic("keys are never reused")
   }
 
-  @workers[@last_key] = Worker { role, conversation: Conversation(), replaces_failed }
+  @workers[@last_key] = Worker { role, conversation: Conversation() }
   @last_key
 }
 
@@ -292,17 +286,9 @@ fn Pool.on_output(edit self, key: Int, take bytes: List<u8>) -> Paired? {
   if worker.conversation.complaint is not none { return none }  // It's being stopped already.
 
   paired = worker.conversation.hear(bytes)
-  if paired is not none and worker.replaces_failed is some(earlier) {
-    count_failure(edit @failed_calculators, worker.role, earlier)
-  }
-
+  if paired is some(answered) { @failures.note_answer(answered.job.trial) }
   if worker.conversation.complaint is some(complaint) {
-    // This can't wait for the process to exit, since the run may end first.
-    if worker.conversation.job is none {
-      warn_between_questions(worker.role, complaint)
-      count_failure(edit @failed_calculators, worker.role, key)
-    }
-
+    if worker.conversation.job is none { warn_between_questions(worker.role, complaint) }
     @dismiss(key)
   }
 
@@ -342,6 +328,9 @@ fn Pool.dismiss(edit self, key: Int) {
   proved require @workers.get(key) is some(worker) and worker.conversation.complaint is not none
   claim before Children<Int>.stop(_, stopped) { stopped == key }
 
+  // This can't wait for the process to exit, since the run may end first.
+  dismissed = @workers.get(key) else panic("the caller found this worker")
+  @failures.note_loss(key, dismissed.role, dismissed.conversation, :dismissed)
   @processes.stop(key)
 }
 
@@ -353,12 +342,14 @@ fn Pool.on_exit(edit self, key: Int, status: exec.ExitStatus) -> Paired? {
 
   worker = @workers.swap_remove(key) else panic("a worker is kept until its process exits")
   complaint = worker.conversation.complaint else describe(status)
-  merely_quit = worker.conversation.complaint is none and status is :exited(0)
+  was_dismissed = worker.conversation.complaint is not none
+  if not was_dismissed {
+    loss: Loss = if status is :exited(0) { :quit } else { :crashed }
+    @failures.note_loss(key, worker.role, worker.conversation, loss)
+  }
+
   job = worker.conversation.job else {
-    // If it spoke out of turn, `on_output` has dealt with that.
-    if worker.conversation.complaint is not none { return none }
-    warn_between_questions(worker.role, complaint)
-    if not merely_quit { count_failure(edit @failed_calculators, worker.role, key) }
+    if not was_dismissed { warn_between_questions(worker.role, complaint) }
     return none
   }
 
@@ -369,12 +360,8 @@ fn Pool.on_exit(edit self, key: Int, status: exec.ExitStatus) -> Paired? {
   }
 
   io.print_error("{warning} (asking a fresh copy)")
-  @retries.push_back(Retry { query: job.query(), failed: if merely_quit { none } else { key } })
+  @retries.push_back(job.query())
   none
-}
-
-fn count_failure(edit failed_calculators: Set<Int>, role: Role, key: Int) {
-  if role is :calculator { _ = failed_calculators.add(key) }
 }
 
 fn warn_between_questions(role: Role, complaint: Str) {
