@@ -3,6 +3,7 @@ import children { Children }
 import exec
 import io
 import tasks
+import ./backlog { Backlog }
 import ./conversation { Conversation, Job, Paired, Query }
 import ./failures { Failures, Loss }
 import ./protocol { Request, Role }
@@ -33,8 +34,7 @@ pub type Pool {
   clock: WaitClock,
   processes: Children<Int>,
   workers: Map<Int, Worker> = Map(),  // These have the same keys as the processes.
-  queues: Map<Role, Deque<Query>> = Map(),
-  retries: Deque<Query> = Deque(),  // Each is waiting for a fresh process of its own.
+  backlog: Backlog = Backlog(),
   pub readonly failures: Failures = Failures(),
   last_key: Int = 0,
   // Tags are unique in the whole run, so even if a helper relays to a device that outlives it, a
@@ -44,9 +44,6 @@ pub type Pool {
   claim @clock.timeout == @helpers.timeout
   claim every key, _ in @workers { key <= @last_key }
   // A question goes only to the kind of helper that it's for.
-  claim every role, queue in @queues {
-    every query in queue { query.question.role() == role }
-  }
   claim every _, worker in @workers {
     if worker.conversation.job is some(job) { job.request.question.role() == worker.role }
   }
@@ -65,12 +62,10 @@ pub fn Pool.new(take helpers: Helpers) -> Pool {
   }
 }
 
-// How many replies to this query are still to come: it may be in a queue, or with a worker.
+// How many replies to this query are still to come: it may be in the backlog, or with a worker.
 pub spec fn Pool.owed(self, query: Query) -> Int {
-  @queues.values().sum(queue => queue.items().count(queued => queued == query))
-    + @retries.items().count(retry => retry == query)
-    + @workers.entry_list()
-      .count(entry => entry.value.conversation.job is some(job) and job.is_for(query))
+  @backlog.count_of(query) + @workers.entry_list()
+    .count(entry => entry.value.conversation.job is some(job) and job.is_for(query))
 }
 
 // Queues a question. `wait` will return exactly one reply to it.
@@ -79,7 +74,7 @@ pub fn Pool.ask(edit self, take query: Query) {
     @owed(other) == (old self).owed(other) + Int(other == old query)
   }
 
-  @queues.get_or_insert(query.question.role(), Deque()).push_back(query)
+  @backlog.push(query)
 }
 
 // Sends what it can, and waits until something happens, a slice is over or the task is canceled.
@@ -175,9 +170,9 @@ fn Pool.nearest_deadline(self) -> Duration? {
 fn Pool.hand_out_retries(edit self) {
   claim every query: Query { @owed(query) == (old self).owed(query) }
 
-  while not @retries.is_empty() {
-    fresh = @start(@retries[0].question.role())
-    query = @retries.pop_front() else panic("it has one")
+  while @backlog.next_retry_role() is some(role) {
+    fresh = @start(role)
+    query = @backlog.pop_retry() else panic("it has one")
     @send(fresh, query)
   }
 }
@@ -185,9 +180,9 @@ fn Pool.hand_out_retries(edit self) {
 fn Pool.hand_out(edit self, role: Role) {
   claim every query: Query { @owed(query) == (old self).owed(query) }
 
-  while @queues.get(role) is some(queue) and not queue.is_empty() {
+  while @backlog.has_any_for(role) {
     key = @ready_worker(role) else return
-    query = @queues.get_or_insert(role, Deque()).pop_front() else panic("it has one")
+    query = @backlog.pop(role) else panic("it has one")
     @send(key, query)
   }
 }
@@ -360,7 +355,7 @@ fn Pool.on_exit(edit self, key: Int, status: exec.ExitStatus) -> Paired? {
   }
 
   io.print_error("{warning} (asking a fresh copy)")
-  @retries.push_back(job.query())
+  @backlog.push_retry(job.query())
   none
 }
 
