@@ -5,4 +5,4 @@ limits src/main.stet
   may read args
   // The user names both helpers, with their arguments.
   may run anything
-  only src/pool may use exec.any_program
+  only src/helpers may use exec.any_program

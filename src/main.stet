@@ -7,11 +7,12 @@ import tasks
 import ./display { Digits, Display, Exponents, MaxExponent, MinExponent, Overflow }
 import ./domain { Domain }
 import ./findings { Tolerance }
+import ./helpers { CannotStart, Helpers, Words }
 import ./hunt { Hunt, window_size }
 import ./inputs { BadLine, Inputs }
 import ./interruption { until_interrupted }
 import ./number { Number, lowest_place, max_written_exponent }
-import ./pool { CannotStart, Helpers, Pool, Words }
+import ./pool { Pool }
 import ./report
 import ./search { Search }
 import ./trial { Rules }

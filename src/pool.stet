@@ -1,4 +1,4 @@
-// The helper processes: starting them, handing out questions, and replacing those that fail.
+// The running copies of the helpers: handing them questions, and replacing those that fail.
 import children { Children }
 import exec
 import io
@@ -6,22 +6,12 @@ import tasks
 import ./backlog { Backlog }
 import ./conversation { Conversation, Job, Paired, Query }
 import ./failures { Failures, Loss }
+import ./helpers { Helpers, describe_exit }
 import ./protocol { Request, Role }
 import ./wait_clock { WaitClock }
 
 // How long a helper gets to exit by itself once its input is closed, or after SIGTERM.
 const grace = 1s
-
-pub type Words = List<Text> where it.size > 0
-
-pub data Helpers {
-  calculator: Words,
-  reference: Words,
-  copies: Int,        // of each
-  timeout: Duration,  // for one reply
-} where copies >= 1
-
-pub data CannotStart { role: Role, reason: Text }
 
 type Worker {
   role: Role,
@@ -210,31 +200,7 @@ fn Pool.ready_worker(edit self, role: Role) -> Int? {
 fn Pool.start(edit self, role: Role) -> Int {
   claim every query: Query { @owed(query) == (old self).owed(query) }
 
-  words = match role {
-    :calculator => @helpers.calculator
-    :reference => @helpers.reference
-  }
-
-  options = exec.Start {
-    input: :pipe,
-    output: :pipe,
-    error: :inherit,
-    // The terminal's Ctrl-C doesn't reach a tree, and whatever a helper starts ends with it.
-    group: :tree(0s),
-    input_permit: exec.any_input(),
-  }
-
-  command = exec.any_program(words[0], words[1..])
-  var started = exec.start(command, options)
-
-  // A start has a time limit of its own, which runs on while this program is suspended.
-  if started is :failed(:busy) { started = exec.start(command, options) }
-  match started {
-    :started(_) => {}
-    :not_runnable => fail CannotStart { role, reason: "{words[0]} isn't a program that can be run" }
-    :failed(cause) => fail CannotStart { role, reason: "{words[0]}: {cause}" }
-  }
-
+  started = @helpers.start(role)
   @last_key += 1
   if not @processes.add(@last_key, started, stop: exec.StopOptions { grace }) {
     panic("keys are never reused")
@@ -336,7 +302,7 @@ fn Pool.on_exit(edit self, key: Int, status: exec.ExitStatus) -> Paired? {
   }
 
   worker = @workers.swap_remove(key) else panic("a worker is kept until its process exits")
-  complaint = worker.conversation.complaint else describe(status)
+  complaint = worker.conversation.complaint else describe_exit(status)
   was_dismissed = worker.conversation.complaint is not none
   if not was_dismissed {
     loss: Loss = if status is :exited(0) { :quit } else { :crashed }
@@ -361,13 +327,4 @@ fn Pool.on_exit(edit self, key: Int, status: exec.ExitStatus) -> Paired? {
 
 fn warn_between_questions(role: Role, complaint: Str) {
   io.print_error("lastdigit: between questions, the {role} {complaint}")
-}
-
-fn describe(status: exec.ExitStatus) -> Text {
-  match status {
-    :exited(code) => "exited with code {code}"
-    :killed(signal) => "was killed by signal {signal}"
-    :needs_terminal => "tried to use the terminal"
-    :not_runnable | :too_large | :timed_out | :canceled | :failed(_) => "was lost: {status}"
-  }
 }

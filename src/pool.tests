@@ -1,4 +1,5 @@
 import exec { FakeExec, FakeStreams, Script, ScriptStep, Scripts }
+import ./helpers { CannotStart }
 import ./number { Number }
 import ./protocol { Question, Reply }
 
