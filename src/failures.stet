@@ -12,7 +12,8 @@ pub type Loss =
 // Copies are known by their keys. A copy's first failure is its last, so none is counted twice.
 pub type Failures {
   pub readonly counted: Set<Int> = Set(),
-  // For each trial whose question has gone to a fresh copy, the copy that failed on it.
+  // For each trial whose question has gone to a fresh copy, the copy that failed on it. A trial has
+  // only one question at a time.
   pending: Map<Size, Int> = Map(),
 }
 

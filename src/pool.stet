@@ -13,6 +13,10 @@ import ./wait_clock { WaitClock }
 // How long a helper gets to exit by itself once its input is closed, or after SIGTERM.
 const grace = 1s
 
+// README.md promises that no more of a suspended wait counts. It's two of the clock's longest
+// slices, but is written out so that a change to those can't quietly loosen the claims.
+const longest_counted_wait = 40ms
+
 type Worker {
   role: Role,
   conversation: Conversation,
@@ -92,9 +96,8 @@ pub fn Pool.wait(edit self) -> List<Paired> {
     }
   }
 
-  // However long the program is suspended, a call uses up at most 40ms of a helper's time, as
-  // README.md promises. That's two of the clock's longest slices.
-  claim @clock.now <= old @clock.now + 40ms
+  // However long the program is suspended, a call uses up little of a helper's time.
+  claim @clock.now <= old @clock.now + longest_counted_wait
 
   // Starting a process can fail, so that's all done before any reply is taken.
   @hand_out_retries()
@@ -135,6 +138,8 @@ pub fn Pool.finish(edit self) {
 }
 
 fn Pool.wait_for_events(edit self) {
+  claim @clock.now <= old @clock.now + longest_counted_wait
+
   // It never plans to wait past any open question's deadline.
   claim before WaitClock.run_during(_, deadline, _) {
     every _, worker in old @workers {
